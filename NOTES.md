@@ -1,0 +1,14 @@
+# Notes
+
+## Open questions
+- **Is a file's executable bit an input?** SPEC.md names only a file's digest, so a key covers contents alone, and `chmod +x` doesn't change it.
+- **Should an escaped variable's value be in the key?** SPEC.md derives keys "from declared inputs only", so the name is and the value isn't. A local cache can then hand back a stale output after that value changes. To prevent that, declare the variable.
+
+## Rules that must always hold
+1. I'm never handed a stale output because something that I declared was left out of the key: changing a file's digest, an argument, a variable, the toolchain or an output path changes the canonical encoding.
+2. Listing my inputs or variables in another order never changes the key.
+3. A description that I stored decodes to the very same description.
+4. A key that was derived with an escaped variable is never marked as shareable.
+5. An action is given no variable that I didn't declare, unless it's on the visible escape list, and only the marked call puts one there.
+6. Only the files that I declared are read, and if one can't be read, I get no key.
+7. When two keys differ, I'm told the first field that changed, and never one that didn't.

@@ -1,0 +1,3 @@
+# actionkeys
+
+A Stet package that derives cache keys for build actions from their declared inputs only.

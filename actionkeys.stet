@@ -1,0 +1,3 @@
+// Derives cache keys for build actions from their declared inputs only.
+
+pub module
