@@ -1,0 +1,98 @@
+// What a build tool declares about an action, in normal form.
+
+part of actionkeys
+
+pub data Variable { name: Text, value: Text }
+
+pub Variable is Ordered
+
+// Everything but the command is sorted and has no repeats, so that neither the key nor the
+// environment that the action sees depends on the order of its declarations.
+pub type Action {
+  pub readonly command: List<Text>,
+  pub readonly inputs: List<Text>,
+  pub readonly env: List<Variable>,
+  pub readonly toolchain: Text,
+  pub readonly outputs: List<Text>,
+}
+  claim is_ascending(@inputs) and names_ascend(@env) and is_ascending(@outputs)
+
+// A variable was declared with two values. If the last one won, order would matter.
+pub data ConflictingValues { name: Text }
+
+ConflictingValues is Shown {
+  fn text(self) -> LogLine { "the variable {@name} is declared with two different values" }
+}
+
+// Declares an action. `toolchain` is any text that changes whenever the tools do, such as a
+// version and a digest. The paths in `inputs` and `outputs` are separated by slashes.
+pub fn Action.new(
+  command: [Text],
+  toolchain: Str,
+  inputs: [Text] = [],
+  env: [Variable] = [],
+  outputs: [Text] = [],
+) -> Action fails ConflictingValues {
+  claim fails == has_conflict(env)
+  claim if succeeds { result.command == command and result.toolchain == toolchain }
+  claim if succeeds { have_same_items(result.env, env) }
+  claim if succeeds { have_same_items(result.inputs, inputs.map(clean_path)) }
+  claim if succeeds { have_same_items(result.outputs, outputs.map(clean_path)) }
+
+  Action {
+    command,
+    inputs: sorted_set(inputs.map(clean_path)),
+    env: sorted_variables(env),
+    toolchain,
+    outputs: sorted_set(outputs.map(clean_path)),
+  }
+}
+
+// Drops the parts of a path that mean nothing, so ./src//a.c becomes src/a.c. A ".." stays, since
+// link/../a.c needn't be a.c, and hashing the wrong file would make the key unsound.
+fn clean_path(path: Str) -> Text {
+  names = path.split('/').filter(name => name != "" and name != ".").join("/")
+  if path.starts_with("/") { "/{names}" } else if names == "" { "." } else { names }
+}
+
+fn sorted_set(take texts: List<Text>) -> List<Text> {
+  claim is_ascending(result) and have_same_items(result, old texts)
+
+  texts.sort()
+  texts.dedup()
+  texts
+}
+
+fn sorted_variables(variables: [Variable]) -> List<Variable> {
+  claim fails == has_conflict(variables)
+  claim if succeeds { names_ascend(result) and have_same_items(result, variables) }
+
+  var sorted = variables.sorted()
+  sorted.dedup()
+  prove have_same_items(sorted, variables)
+  prove sorted.strictly_sorted((a, b) => a < b)
+  for i in 1..sorted.size {
+    invariant every j in 1..min(i, sorted.size) { sorted[j - 1].name < sorted[j].name }
+
+    if sorted[i - 1].name == sorted[i].name { fail ConflictingValues { name: sorted[i].name } }
+  }
+
+  proof neighbors_suffice(sorted)
+  sorted
+}
+
+spec fn is_ascending(texts: [Text]) -> Bool { texts.strictly_sorted((a, b) => a < b) }
+
+spec fn names_ascend(variables: [Variable]) -> Bool {
+  variables.strictly_sorted((a, b) => a.name < b.name)
+}
+
+spec fn has_conflict(variables: [Variable]) -> Bool {
+  any a in variables {
+    any b in variables { a.name == b.name and a.value != b.value }
+  }
+}
+
+spec fn have_same_items<T: Exact + Equal>(a: [T], b: [T]) -> Bool {
+  (every item in a { b.has(item) }) and every item in b { a.has(item) }
+}

@@ -1,0 +1,45 @@
+test "inputs, variables and outputs are sorted, and repeats are dropped" {
+  lang = Variable { name: "LANG", value: "C" }
+  arch = Variable { name: "ARCH", value: "arm64" }
+  action = Action.new(
+    command: ["cc", "b.c", "a.c", "a.c"],
+    toolchain: "gcc 13",
+    inputs: ["b.c", "./a.c", "a.c"],
+    env: [lang, arch, lang],
+    outputs: ["out//app.map", "out/app"],
+  )
+
+  expect action.command == ["cc", "b.c", "a.c", "a.c"]
+  expect action.inputs == ["a.c", "b.c"]
+  expect action.env == [arch, lang]
+  expect action.outputs == ["out/app", "out/app.map"]
+}
+
+test "a variable with two values is refused, whichever comes first" {
+  var env = [
+    Variable { name: "LANG", value: "C" },
+    Variable { name: "TZ", value: "UTC" },
+    Variable { name: "LANG", value: "" },
+  ]
+
+  if each(false, true) { env.reverse() }
+  expect Action.new(["cc"], "gcc 13", env: env) fails ConflictingValues { name: "LANG" }
+}
+
+expect "{ConflictingValues { name: "LANG" }}"
+  == "the variable LANG is declared with two different values"
+
+test "cleaning a path never makes it name another file" {
+  expect clean_path("./src//./a.c") == "src/a.c"
+  expect clean_path("out/") == "out"
+  expect clean_path("link/../a.c") == "link/../a.c"
+  expect clean_path("/usr//include/stdio.h") == "/usr/include/stdio.h"
+  expect clean_path(".hidden/...") == ".hidden/..."
+  expect clean_path(`Src\É.c`) == `Src\É.c`
+  expect clean_path("/") == "/"
+  expect clean_path(each("", ".", "./")) == "."
+}
+
+test "a clean path stays as it is" (path: Str) {
+  expect clean_path(clean_path(path)) == clean_path(path)
+}

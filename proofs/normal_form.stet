@@ -1,0 +1,41 @@
+// Proofs that an action's normal form doesn't depend on the order of its declarations.
+
+part of actionkeys
+
+// The order of an action's inputs, variables and outputs makes no difference to it.
+pub proof fn order_is_ignored(
+  command: [Text],
+  toolchain: Str,
+  inputs: [Text],
+  env: [Variable],
+  outputs: [Text],
+  other_inputs: [Text],
+  other_env: [Variable],
+  other_outputs: [Text],
+) {
+  require is_permutation(inputs, other_inputs)
+  require is_permutation(env, other_env)
+  require is_permutation(outputs, other_outputs)
+
+  claim if Action.new(command, toolchain, inputs, env, outputs) returns action {
+    Action.new(command, toolchain, other_inputs, other_env, other_outputs) == action
+  }
+
+  permutation_map(inputs, other_inputs, clean_path)
+  permutation_map(outputs, other_outputs, clean_path)
+  prove have_same_items(env, other_env)
+  prove has_conflict(env) == has_conflict(other_env)
+  if Action.new(command, toolchain, inputs, env, outputs) returns one
+      and Action.new(command, toolchain, other_inputs, other_env, other_outputs) returns other {
+    same_members_sorted(one.inputs, other.inputs, (a, b) => a < b)
+    same_members_sorted(one.env, other.env, (a, b) => a.name < b.name)
+    same_members_sorted(one.outputs, other.outputs, (a, b) => a < b)
+  }
+}
+
+proof fn neighbors_suffice(variables: [Variable]) {
+  require every i in 1..variables.size { variables[i - 1].name < variables[i].name }
+
+  claim names_ascend(variables)
+  claim not has_conflict(variables)
+}
