@@ -4,5 +4,10 @@ pub module
 
 must only panic explicitly
 
-part action
+import codec
+
+import sha256
+import system
+
+part action, description, files
 part proofs/normal_form

@@ -1,0 +1,49 @@
+// An action together with the digests of its inputs, which is all that its key depends on.
+
+part of actionkeys
+
+pub data Input { path: Text, digest: Digest }
+
+pub type Description {
+  pub readonly command: List<Text>,
+  pub readonly inputs: List<Input>,
+  pub readonly env: List<Variable>,
+  pub readonly toolchain: Text,
+  pub readonly outputs: List<Text>,
+}
+  claim paths_ascend(@inputs) and names_ascend(@env) and is_ascending(@outputs)
+
+// Asks for the digest of each declared input, and stops at the first that can't be read.
+fn describe(action: Action) -> Description {
+  claim before Files.digest(path) { action.inputs.has(path) }
+  claim fails == any Files.digest(_) returned answer { answer is not :found(_) }
+  claim if succeeds { describes(result, action) }
+  claim if succeeds {
+    every input in result.inputs {
+      any Files.digest(path) returned answer {
+        path == input.path and answer == :found(input.digest)
+      }
+    }
+  }
+
+  var inputs = List<Input>()
+  for path in action.inputs { inputs.push(Input { path, digest: read_digest(path) }) }
+  Description {
+    command: action.command,
+    inputs,
+    env: action.env,
+    toolchain: action.toolchain,
+    outputs: action.outputs,
+  }
+}
+
+// Whether a description has all that was declared, and nothing else.
+spec fn describes(description: Description, action: Action) -> Bool {
+  description.command == action.command
+    and description.inputs.map(input => input.path) == action.inputs
+    and description.env == action.env
+    and description.toolchain == action.toolchain
+    and description.outputs == action.outputs
+}
+
+spec fn paths_ascend(inputs: [Input]) -> Bool { inputs.strictly_sorted((a, b) => a.path < b.path) }

@@ -1,0 +1,40 @@
+with actionkeys
+
+fn action_reading(inputs: [Text]) -> Action { Action.new(["cc"], "gcc 13", inputs) }
+
+test "each declared file is read once, and no other is" {
+  Files.write("a.c", "abc")
+  Files.write("./b.c", "")
+  Files.write("secret.txt", "hunter2")
+
+  description = describe(action_reading(["b.c", "a.c", "./a.c"]))
+  expect Files.paths_read == ["a.c", "b.c"]
+
+  // These are SHA-256's published test vectors.
+  expect description.inputs.map(input => "{input.path} {input.digest}") == [
+    "a.c ba7816bf8f01cfea414140de5dae2223b00361a396177a9cb410ff61f20015ad",
+    "b.c e3b0c44298fc1c149afbf4c8996fb92427ae41e4649b934ca495991b7852b855",
+  ]
+}
+
+test "a file that can't be read isn't treated as empty or left out" {
+  Files.write("a.c", "")
+  action = action_reading(["a.c", "b.c"])
+  expect describe(action) fails UnreadableInput { path: "b.c", reason: :missing }
+
+  Files.make_unreadable("a.c", :denied)
+  expect describe(action) fails UnreadableInput { path: "a.c", reason: :denied }
+}
+
+test "a reader that gives no answer gives no description" {
+  action = action_reading(["a.c"])
+  Files.digest.answer_next(:canceled)
+  expect describe(action) fails UnreadableInput { path: "a.c", reason: :canceled }
+  Files.digest.answer_next(:timed_out)
+  expect describe(action) fails UnreadableInput { path: "a.c", reason: :busy }
+  Files.digest.answer_next(:malformed)
+  expect describe(action) fails UnreadableInput { path: "a.c", reason: :other }
+}
+
+expect "{UnreadableInput { path: "a.c", reason: :missing }}"
+  == "can't read the declared input a.c: no such file or folder"
