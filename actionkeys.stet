@@ -9,5 +9,5 @@ import codec
 import sha256
 import system
 
-part action, description, files
+part action, description, encoding, files, key
 part proofs/normal_form
