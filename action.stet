@@ -14,8 +14,17 @@ pub type Action {
   pub readonly env: List<Variable>,
   pub readonly toolchain: Text,
   pub readonly outputs: List<Text>,
+
+  // The names of the undeclared variables that the action may read.
+  pub readonly escapes: List<Text> = [],
+
+  // Those of them that are set, with values that never go into a description.
+  escaped_env: List<Variable> = [],
 }
-  claim is_ascending(@inputs) and names_ascend(@env) and is_ascending(@outputs)
+  claim is_ascending(@inputs) and names_ascend(@env)
+  claim is_ascending(@outputs) and is_ascending(@escapes)
+  claim every variable in @escaped_env { @escapes.has(variable.name) }
+  claim every variable in @env { not @escapes.has(variable.name) }
 
 // A variable was declared with two values. If the last one won, order would matter.
 pub data ConflictingValues { name: Text }
@@ -38,6 +47,7 @@ pub fn Action.new(
   claim if succeeds { have_same_items(result.env, env) }
   claim if succeeds { have_same_items(result.inputs, inputs.map(clean_path)) }
   claim if succeeds { have_same_items(result.outputs, outputs.map(clean_path)) }
+  claim if succeeds { result.escapes.is_empty() }
 
   Action {
     command,
@@ -46,6 +56,33 @@ pub fn Action.new(
     toolchain,
     outputs: sorted_set(outputs.map(clean_path)),
   }
+}
+
+// A declared variable can't escape, or the action could see a value other than the one in its key.
+pub data AlreadyDeclared { name: Text }
+
+AlreadyDeclared is Shown {
+  fn text(self) -> LogLine { "the variable {@name} is declared, so it can't escape" }
+}
+
+// Lets the action read a variable that it doesn't declare, and adds the name to `escapes`. Pass the
+// value that it has on this machine, or none if it isn't set. A later call replaces the value.
+pub restricted fn Action.allow_undeclared(edit self, name: Str, value: Str?) fails AlreadyDeclared {
+  weakens "The key misses this variable's value, so it may match a stale output and can't be shared."
+
+  claim fails == (old @env).any(variable => variable.name == name)
+  claim if fails { identical(self, old self) }
+  claim if succeeds {
+    @escapes.has(name) and have_same_items(@escapes, old @escapes + [copy name])
+  }
+
+  claim @command == old @command and @inputs == old @inputs and @env == old @env
+  claim @toolchain == old @toolchain and @outputs == old @outputs
+
+  if @env.any(variable => variable.name == name) { fail AlreadyDeclared { name } }
+  @escapes = sorted_set(@escapes + [copy name])
+  @escaped_env.retain(variable => variable.name != name)
+  if value is some(text) { @escaped_env.push(Variable { name, value: text }) }
 }
 
 // Drops the parts of a path that mean nothing, so ./src//a.c becomes src/a.c. A ".." stays, since

@@ -10,8 +10,10 @@ pub type Description {
   pub readonly env: List<Variable>,
   pub readonly toolchain: Text,
   pub readonly outputs: List<Text>,
+  pub readonly escapes: List<Text>,
 }
-  claim paths_ascend(@inputs) and names_ascend(@env) and is_ascending(@outputs)
+  claim paths_ascend(@inputs) and names_ascend(@env)
+  claim is_ascending(@outputs) and is_ascending(@escapes)
 
 // Asks for the digest of each declared input, and stops at the first that can't be read.
 fn describe(action: Action) -> Description {
@@ -34,6 +36,7 @@ fn describe(action: Action) -> Description {
     env: action.env,
     toolchain: action.toolchain,
     outputs: action.outputs,
+    escapes: action.escapes,
   }
 }
 
@@ -44,6 +47,7 @@ spec fn describes(description: Description, action: Action) -> Bool {
     and description.env == action.env
     and description.toolchain == action.toolchain
     and description.outputs == action.outputs
+    and description.escapes == action.escapes
 }
 
 spec fn paths_ascend(inputs: [Input]) -> Bool { inputs.strictly_sorted((a, b) => a.path < b.path) }

@@ -15,6 +15,7 @@ pub spec fn encoding_of(description: Description) -> [u8] {
     + encoded_variables(description.env)
     + encoded_text(description.toolchain)
     + encoded_texts(description.outputs)
+    + encoded_texts(description.escapes)
 }
 
 spec fn encoded_text(text: Str) -> [u8] { big_endian_bytes(text.size, 8) + text.bytes }
@@ -47,6 +48,7 @@ pub fn Description.encode(self) -> List<u8> {
   put_variables(edit out, @env)
   put_text(edit out, @toolchain)
   put_texts(edit out, @outputs)
+  put_texts(edit out, @escapes)
   out
 }
 

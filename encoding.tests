@@ -5,7 +5,9 @@ fn size(n: u8) -> List<u8> { [0, 0, 0, 0, 0, 0, 0, n] }
 fn sample() -> Description {
   Files.write("a.c", "abc")
   env = [Variable { name: "TZ", value: "é" }]
-  describe(Action.new(["cc", ""], "gcc", inputs: ["a.c"], env: env, outputs: ["a.o"]))
+  var action = Action.new(["cc", ""], "gcc", inputs: ["a.c"], env: env, outputs: ["a.o"])
+  action.allow_undeclared("HOME", "/home/ann")
+  describe(action)
 }
 
 // Every stored key depends on these bytes, so a change to them needs a new version in the header.
@@ -17,5 +19,6 @@ test "the format, worked by hand" {
     concat([size(1), size(2), "TZ", size(2), [0xc3, 0xa9]]),
     concat([size(3), "gcc"]),
     concat([size(1), size(3), "a.o"]),
+    concat([size(1), size(4), "HOME"]),
   ])
 }

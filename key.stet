@@ -5,8 +5,18 @@ part of actionkeys
 // A cache key. It keeps the description that it came from, so that it can explain itself.
 pub type ActionKey { pub readonly digest: Digest, pub readonly description: Description }
 
+// Whether the action's outputs may go to, or come from, a cache that other machines use.
+pub fn ActionKey.is_shareable(self) -> Bool {
+  claim result == (@description.escapes.size == 0)
+
+  @description.escapes.is_empty()
+}
+
+// The flag is part of the text, so that it's still there when the key has become a file's name.
 pub ActionKey is Shown {
-  fn text(self) -> Text { "{@digest}" }
+  fn text(self) -> Text {
+    if @is_shareable() { "{@digest}" } else { "unsound-{@digest}" }
+  }
 }
 
 pub fn Description.key(take self) -> ActionKey {
@@ -19,13 +29,19 @@ pub fn Description.key(take self) -> ActionKey {
 // An action's key, and the whole environment to run it in. The key only holds if the action
 // inherits no other variable.
 pub type Plan { pub readonly key: ActionKey, pub readonly environment: List<Variable> }
-  claim @environment == @key.description.env
+  claim every variable in @environment {
+    @key.description.env.has(variable) or @key.description.escapes.has(variable.name)
+  }
+
+  claim every variable in @key.description.env { @environment.has(variable) }
+  claim if @key.is_shareable() { @environment == @key.description.env }
 
 // Reads an action's declared inputs, and derives its key.
 pub fn derive(action: Action) -> Plan fails UnreadableInput uses Files {
   claim before Files.digest(path) { action.inputs.has(path) }
   claim fails == any Files.digest(_) returned answer { answer is not :found(_) }
   claim if succeeds { describes(result.key.description, action) }
+  claim if succeeds { result.key.is_shareable() == action.escapes.is_empty() }
   claim if succeeds {
     result.key.digest == Digest.of(result.key.description.encode())
   }
@@ -38,5 +54,5 @@ pub fn derive(action: Action) -> Plan fails UnreadableInput uses Files {
     }
   }
 
-  Plan { key: describe(action).key(), environment: action.env }
+  Plan { key: describe(action).key(), environment: action.env + action.escaped_env.sorted() }
 }

@@ -90,3 +90,45 @@ test "tasks that derive keys at the same time get the right one, or none if a re
       == Files.digest.calls.count(call => call.result is not :found(_))
   })
 }
+
+fn plan_with_escapes(escapes: [(Text, Text?)]) -> Plan {
+  write_sources()
+  var action = Rule {}.action()
+  for (name, value) in escapes { action.allow_undeclared(name, value) }
+  derive(action)
+}
+
+test "an action with no escapes is shareable, and sees just what it declared" {
+  plan = plan_with_escapes([])
+  expect plan.key.is_shareable()
+  expect plan.environment == Rule {}.env
+}
+
+test "an escape is listed and flagged, even if the variable isn't set" {
+  key = plan_with_escapes([("HOME", each(none, some(""), some("/home/ann")))]).key
+  expect key.description.escapes == ["HOME"]
+  expect not key.is_shareable()
+  expect "{key}" == "unsound-{key.digest}"
+
+  // So its output can't be mistaken for the sound action's, even by a cache that ignores the flag.
+  expect key.digest != plan_with_escapes([]).key.digest
+}
+
+test "an escaped value reaches the action, and not the key" {
+  ann = plan_with_escapes([("USER", "ann"), ("HOME", "/home/ann")])
+  bob = plan_with_escapes([("HOME", "/home/bob"), ("USER", none)])
+  expect ann.key == bob.key
+  expect bob.environment == Rule {}.env + [Variable { name: "HOME", value: "/home/bob" }]
+  expect ann.environment.map(variable => variable.name) == ["A", "TZ", "HOME", "USER"]
+}
+
+test "escaping a variable again replaces its value" {
+  plan = plan_with_escapes([("HOME", "/a"), ("USER", "ann"), ("HOME", "/b"), ("USER", none)])
+  expect plan.key.description.escapes == ["HOME", "USER"]
+  expect plan.environment == Rule {}.env + [Variable { name: "HOME", value: "/b" }]
+}
+
+test "an escape can't override a declared variable" {
+  expect plan_with_escapes([("TZ", "UTC")]) fails AlreadyDeclared { name: "TZ" }
+  expect "{AlreadyDeclared { name: "TZ" }}" == "the variable TZ is declared, so it can't escape"
+}
