@@ -5,9 +5,10 @@ pub module
 must only panic explicitly
 
 import codec
+import cursor { Cursor }
 
 import sha256
 import system
 
-part action, description, encoding, files, key
-part proofs/normal_form
+part action, decoding, description, encoding, files, key
+part proofs/normal_form, proofs/round_trip

@@ -22,3 +22,58 @@ test "the format, worked by hand" {
     concat([size(1), size(4), "HOME"]),
   ])
 }
+
+test "a stored description gives back the same key, and is still flagged" {
+  key = sample().key()
+  stored = Description.decode(key.description.encode()).key()
+  expect stored == key
+  expect not stored.is_shareable()
+}
+
+test "decoding undoes encoding" (
+  command: List<Text>,
+  toolchain: Text,
+  paths: List<Text>,
+  env: Map<Text, Text>,
+) {
+  for path in paths { Files.write(path, path) }
+  variables = env.map((name, value) => Variable { name, value })
+  description = describe(Action.new(command, toolchain, paths, variables, paths))
+  expect Description.decode(description.encode()) == description
+}
+
+test "an encoding that's cut short or added to is refused" {
+  bytes = sample().encode()
+  for end in 0..header.size {
+    expect Description.decode(bytes[..end]) fails :unknown_format
+  }
+
+  for end in header.size..bytes.size { expect Description.decode(bytes[..end]) fails :truncated }
+  expect Description.decode(bytes + [0]) fails :trailing_bytes
+}
+
+test "a huge size is refused without being allocated" {
+  huge = each(u64(1) << 40, 0xffff_ffff_ffff_ffff).be_bytes()
+  expect Description.decode(concat([header, huge])) fails :truncated
+  expect Description.decode(concat([header, size(1), huge])) fails :truncated
+}
+
+test "another version, and text that isn't UTF-8, are refused" {
+  bytes = sample().encode()
+  expect Description.decode(bytes.replace("actionkeys 1", "actionkeys 2")) fails :unknown_format
+  expect Description.decode(bytes.replace("gcc", [0xff, 0xff, 0xff])) fails :not_utf8
+  expect "{DecodeError.not_utf8}" == "can't decode the description: a text in it isn't UTF-8"
+}
+
+test "a list that's out of order or has a repeat is refused" {
+  Files.write("in1", "")
+  Files.write("in2", "")
+  env = [Variable { name: "var1", value: "a" }, Variable { name: "var2", value: "b" }]
+  var action = Action.new(["cc"], "gcc", ["in1", "in2"], env, ["out1", "out2"])
+  action.allow_undeclared("escape1", none)
+  action.allow_undeclared("escape2", none)
+
+  list = each("in", "var", "out", "escape")
+  bytes = describe(action).encode().replace("{list}1", "{list}{each(2, 3)}")
+  expect Description.decode(bytes) fails :out_of_order
+}
