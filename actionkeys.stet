@@ -10,5 +10,5 @@ import cursor { Cursor }
 import sha256
 import system
 
-part action, decoding, description, encoding, files, key
+part action, changes, decoding, description, encoding, files, key
 part proofs/normal_form, proofs/round_trip
