@@ -7,6 +7,7 @@ must only panic explicitly
 import codec
 import cursor { Cursor }
 
+import grants
 import sha256
 import system
 

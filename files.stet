@@ -20,6 +20,20 @@ pub port Files {
   digest(path: Str) within forever -> found(Digest) | failed(system.FsError)
 }
 
+// Reads the files below one folder, a piece at a time, so their size doesn't matter. It refuses a
+// path that's absolute or has "..", and a link that leads out of the folder.
+pub type Workspace { root: grants.Readable }
+
+pub fn Workspace.new(take root: grants.Readable) -> Workspace { Workspace { root } }
+
+pub Workspace is Files {
+  fn digest(self, path: Str) -> Files.digest uses files.read {
+    var hash = sha256.Sha256.new()
+    @root.read_with(path, piece => hash.add(piece)) catch e { return :failed(e.reason) }
+    :found(Digest { bytes: hash.digest() })
+  }
+}
+
 // A declared input has no digest, so there's no key.
 pub data UnreadableInput { path: Text, reason: system.FsError }
 

@@ -1,0 +1,53 @@
+import actionkeys { Action, Digest, Files, UnreadableInput, Workspace }
+import grants
+import system { FakeDisk }
+import tasks
+
+const large: List<u8> = List.filled_by(200_000, i => u8(i % 251))
+
+fn sample_disk() -> FakeDisk {
+  var disk = FakeDisk.new()
+  disk.write_file("project/src/a.c", "int a;")
+  disk.write_file("project/empty.h", "")
+  disk.write_file("project/large.bin", large)
+  disk.write_file("secret.txt", "hunter2")
+  disk
+}
+
+with Fs, Disk, FileInfo, FileControl = sample_disk()
+with Files = Workspace.new(grants.readable("project"))
+
+fn digest_of(path: Text) -> Digest {
+  actionkeys.derive(Action.new(["cc"], "gcc 13", [path])).key.description.inputs[0].digest
+}
+
+test "a file's digest is that of all its contents" {
+  expect digest_of("./src/a.c") == Digest.of("int a;")
+  expect digest_of("empty.h") == Digest.of("")
+  expect digest_of("large.bin") == Digest.of(large)
+  expect Disk.open_count() == 0
+}
+
+test "a missing file or a folder has no digest" {
+  expect digest_of("src/b.c") fails UnreadableInput { path: "src/b.c", reason: :missing }
+  expect digest_of("src") fails UnreadableInput { path: "src", reason: :is_folder }
+  expect digest_of("") fails UnreadableInput { path: ".", reason: :is_folder }
+}
+
+test "nothing outside the workspace is read" {
+  path = each("../secret.txt", "src/../../secret.txt", "/here/secret.txt")
+  expect digest_of(path) fails UnreadableInput { reason: :invalid, .. }
+}
+
+test "tasks can read through one workspace at the same time" {
+  paths: List<Text> = ["large.bin", "src/a.c", "large.bin"]
+  expect tasks.map(paths, path => digest_of(path))
+    == [Digest.of(large), Digest.of("int a;"), Digest.of(large)]
+}
+
+test "a failing disk never gives the digest of part of a file" {
+  simulate(() => {
+    digest = digest_of("large.bin") catch UnreadableInput(_) { return }
+    expect digest == Digest.of(large)
+  })
+}
