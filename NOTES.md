@@ -12,3 +12,13 @@
 5. An action is given no variable that I didn't declare, unless it's on the visible escape list, and only the marked call puts one there.
 6. Only the files that I declared are read, and if one can't be read, I get no key.
 7. When two keys differ, I'm told the first field that changed, and never one that didn't.
+
+## Other rules that a user would notice
+- Paths and names are compared byte by byte, so case and Unicode form matter. Only `/` separates the parts of a path.
+- `..` stays in a cleaned path, since it may follow a link. An empty path cleans to `.`.
+- An input is one file. To depend on a folder, declare each file in it.
+- A variable that's empty differs from one that isn't declared.
+- A declared variable can't be escaped, and trying fails with `AlreadyDeclared`.
+- A variable that isn't set still counts as escaped. Escaping one again replaces its value.
+- `derive` asks for each input once, in order of path, and stops at the first that can't be read. It remembers nothing between calls.
+- In an explanation, arguments are numbered from 0, and of several paths or names that changed, the first in byte order is named.

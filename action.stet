@@ -26,10 +26,12 @@ pub type Action {
   claim every variable in @escaped_env { @escapes.has(variable.name) }
   claim every variable in @env { not @escapes.has(variable.name) }
 
+pub Action is Equal
+
 // A variable was declared with two values. If the last one won, order would matter.
 pub data ConflictingValues { name: Text }
 
-ConflictingValues is Shown {
+pub ConflictingValues is Shown {
   fn text(self) -> LogLine { "the variable {@name} is declared with two different values" }
 }
 
@@ -61,7 +63,7 @@ pub fn Action.new(
 // A declared variable can't escape, or the action could see a value other than the one in its key.
 pub data AlreadyDeclared { name: Text }
 
-AlreadyDeclared is Shown {
+pub AlreadyDeclared is Shown {
   fn text(self) -> LogLine { "the variable {@name} is declared, so it can't escape" }
 }
 

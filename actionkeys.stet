@@ -1,4 +1,7 @@
 // Derives cache keys for build actions from their declared inputs only.
+//
+// A build tool declares an Action, and `derive` reads its inputs through the Files port. That gives
+// a Description, and the key is the SHA-256 of that description's canonical encoding.
 
 pub module
 

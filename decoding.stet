@@ -14,7 +14,7 @@ pub table DecodeError | message: Str {
   trailing_bytes      | "it has bytes after its end"
 }
 
-DecodeError is Shown {
+pub DecodeError is Shown {
   fn text(self) -> Text { "can't decode the description: {@message}" }
 }
 

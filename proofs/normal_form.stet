@@ -39,3 +39,15 @@ proof fn neighbors_suffice(variables: [Variable]) {
   claim names_ascend(variables)
   claim not has_conflict(variables)
 }
+
+// So two actions that differ only in order get the same key, since they're the same action.
+pub proof fn key_depends_only_on_action_and_digests(
+  action: Action,
+  a: Description,
+  b: Description,
+) {
+  require describes(a, action), describes(b, action)
+  require a.inputs.map(input => input.digest) == b.inputs.map(input => input.digest)
+
+  claim a.key() == b.key()
+}

@@ -1,4 +1,5 @@
 import actionkeys { Action, Digest, Files, UnreadableInput, Workspace }
+import file_details
 import grants
 import system { FakeDisk }
 import tasks
@@ -37,6 +38,13 @@ test "a missing file or a folder has no digest" {
 test "nothing outside the workspace is read" {
   path = each("../secret.txt", "src/../../secret.txt", "/here/secret.txt")
   expect digest_of(path) fails UnreadableInput { reason: :invalid, .. }
+}
+
+test "a link is followed only while it stays in the workspace" {
+  file_details.make_symlink("src/a.c", "project/inside")
+  file_details.make_symlink("../secret.txt", "project/outside")
+  expect digest_of("inside") == Digest.of("int a;")
+  expect digest_of("outside") fails UnreadableInput { path: "outside", reason: :denied }
 }
 
 test "tasks can read through one workspace at the same time" {
