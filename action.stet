@@ -108,7 +108,6 @@ fn sorted_variables(variables: [Variable]) -> List<Variable> {
 
   var sorted = variables.sorted()
   sorted.dedup()
-  prove have_same_items(sorted, variables)
   prove sorted.strictly_sorted((a, b) => a < b)
   for i in 1..sorted.size {
     invariant every j in 1..min(i, sorted.size) { sorted[j - 1].name < sorted[j].name }

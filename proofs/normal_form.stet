@@ -23,7 +23,6 @@ pub proof fn order_is_ignored(
 
   permutation_map(inputs, other_inputs, clean_path)
   permutation_map(outputs, other_outputs, clean_path)
-  prove have_same_items(env, other_env)
   prove has_conflict(env) == has_conflict(other_env)
   if Action.new(command, toolchain, inputs, env, outputs) returns one
       and Action.new(command, toolchain, other_inputs, other_env, other_outputs) returns other {

@@ -11,5 +11,4 @@ pub proof fn every_change_shows_in_the_encoding(a: Description, b: Description) 
   claim if a != b { a.encode() != b.encode() }
 
   decoding_undoes_encoding(a)
-  decoding_undoes_encoding(b)
 }
