@@ -1,0 +1,64 @@
+#!/bin/sh
+# Adds this package to a new program, and checks what the compiler lets that program do. No claim
+# or test can say that a call is marked, or that some code doesn't compile.
+set -eu
+
+package=$PWD
+scratch=$(mktemp -d)
+trap 'rm -rf "$scratch"' EXIT
+
+stet new "$scratch/tool" tool empty > /dev/null
+cd "$scratch/tool"
+stet add "$package" build/actionkeys > "$scratch/report" 2>&1 || { cat "$scratch/report"; exit 1; }
+cp package.stet "$scratch/package.stet"
+
+# Checks a program that has the declaration $1, and the line $2 in its limits, if one is given.
+check() {
+  awk -v limit="${2-}" '{ print } /^limits / && limit != "" { print "  " limit }' \
+    "$scratch/package.stet" > package.stet
+  printf 'import build/actionkeys\n\n%s\n' "$1" > src/main.stet
+  stet check > "$scratch/report" 2>&1
+}
+
+give_up() {
+  echo "$1"
+  cat package.stet src/main.stet "$scratch/report"
+  exit 1
+}
+
+accepted() {
+  check "$@" || give_up "This should have been accepted:"
+}
+
+# The first argument is a pattern for the error, so that a typing mistake can't pass for a refusal.
+refused() {
+  error=$1
+  shift
+  if check "$@"; then give_up "This should have been refused:"; fi
+  grep -q "error: $error" "$scratch/report" || give_up "This should have been refused with $error:"
+}
+
+declares='fn main() { _ = actionkeys.Action.new(["cc"], "gcc 13") }'
+escapes='fn main() {
+  var action = actionkeys.Action.new(["cc"], "gcc 13")
+  action.allow_undeclared("HOME", none)
+}'
+
+# A program can ban the escape by its name, or along with every opt-out, and still declare actions.
+accepted "$escapes"
+for banned in build/actionkeys.Action.allow_undeclared "other opt-outs"; do
+  accepted "$declares" "nobody may use $banned"
+  refused "over-limits: .*allow_undeclared" "$escapes" "nobody may use $banned"
+done
+
+# A function that lists what it uses has to list the escape.
+escapes_using() {
+  echo "fn escape(edit action: actionkeys.Action) uses $1 { action.allow_undeclared(\"HOME\", none) }
+fn main() {
+  var action = actionkeys.Action.new([\"cc\"], \"gcc 13\")
+  escape(edit action)
+}"
+}
+
+accepted "$(escapes_using actionkeys.Action.allow_undeclared)"
+refused "missing-uses: .*allow_undeclared" "$(escapes_using nothing)"
