@@ -31,6 +31,7 @@ pub Change is Shown {
 // in the order of Change's cases, and within a field by position, path or name.
 pub fn ActionKey.first_change_since(self, earlier: ActionKey) -> Change? {
   claim (result is none) == (@description == earlier.description)
+  claim if @digest != earlier.digest { result is not none }
   claim if result is some(change) { is_first_change(change, earlier.description, @description) }
 
   was = earlier.description

@@ -4,6 +4,8 @@ part of actionkeys
 
 // A cache key. It keeps the description that it came from, so that it can explain itself.
 pub type ActionKey { pub readonly digest: Digest, pub readonly description: Description }
+  // No key pairs one description's digest with another's escapes, whoever builds or changes it.
+  claim @digest.bytes == sha256.sha256_of(encoding_of(@description))
 
 // Whether the action's outputs may go to, or come from, a cache that other machines use.
 pub fn ActionKey.is_shareable(self) -> Bool {
@@ -15,6 +17,10 @@ pub fn ActionKey.is_shareable(self) -> Bool {
 // The flag is part of the text, so that it's still there when the key has become a file's name.
 pub ActionKey is Shown {
   fn text(self) -> Text {
+    // A cache that goes by the text alone still sees the flag, and the whole digest.
+    claim result.starts_with("unsound-") == (@description.escapes.size > 0)
+    claim codec.hex_decoded(result.trim_prefix("unsound-")) == some(@digest.bytes[..])
+
     if @is_shareable() { "{@digest}" } else { "unsound-{@digest}" }
   }
 }

@@ -62,3 +62,25 @@ fn main() {
 
 accepted "$(escapes_using actionkeys.Action.allow_undeclared)"
 refused "missing-uses: .*allow_undeclared" "$(escapes_using nothing)"
+
+# A program can read each of these fields, and can't change one behind the package's back.
+for field in \
+  ActionKey.digest ActionKey.description \
+  Plan.key Plan.environment \
+  Description.command Description.inputs Description.env \
+  Description.toolchain Description.outputs Description.escapes \
+  Action.command Action.inputs Action.env Action.toolchain Action.outputs Action.escapes
+do
+  type=actionkeys.${field%.*}
+  name=${field#*.}
+  accepted "fn same(a: $type, b: $type) -> Bool { a.$name == b.$name }
+fn main() {}"
+  refused private-field "fn forge(edit a: $type, b: $type) { a.$name = b.$name }
+fn main() {}"
+done
+
+# Nor can it build a key from an unsound one's digest and a sound one's description.
+refused private-field 'fn forge(unsound: actionkeys.ActionKey, sound: actionkeys.ActionKey) {
+  _ = actionkeys.ActionKey { digest: unsound.digest, description: sound.description }
+}
+fn main() {}'
