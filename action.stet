@@ -24,6 +24,7 @@ pub type Action {
   claim is_ascending(@inputs) and names_ascend(@env)
   claim is_ascending(@outputs) and is_ascending(@escapes)
   claim every variable in @escaped_env { @escapes.has(variable.name) }
+  claim @escaped_env.all_distinct(variable => variable.name)
   claim every variable in @env { not @escapes.has(variable.name) }
 
 pub Action is Equal
@@ -76,6 +77,18 @@ pub restricted fn Action.allow_undeclared(edit self, name: Str, value: Str?) fai
   claim if fails { identical(self, old self) }
   claim if succeeds {
     @escapes.has(name) and have_same_items(@escapes, old @escapes + [copy name])
+  }
+
+  // The variable has the given value, even an empty one, or is unset. No other is touched.
+  claim if succeeds {
+    every variable: Variable {
+      @escaped_env.has(variable)
+        == if variable.name == name {
+          value is some(text) and variable.value == text
+        } else {
+          (old @escaped_env).has(variable)
+        }
+    }
   }
 
   claim @command == old @command and @inputs == old @inputs and @env == old @env

@@ -42,12 +42,19 @@ pub type Plan { pub readonly key: ActionKey, pub readonly environment: List<Vari
   claim every variable in @key.description.env { @environment.has(variable) }
   claim if @key.is_shareable() { @environment == @key.description.env }
 
+  // With a name there twice, the action could see the value that its key doesn't have.
+  claim @environment.all_distinct(variable => variable.name)
+
 // Reads an action's declared inputs, and derives its key.
 pub fn derive(action: Action) -> Plan fails UnreadableInput uses Files {
   claim before Files.digest(path) { action.inputs.has(path) }
   claim fails == any Files.digest(_) returned answer { answer is not :found(_) }
   claim if succeeds { describes(result.key.description, action) }
   claim if succeeds { result.key.is_shareable() == action.escapes.is_empty() }
+  claim if succeeds {
+    have_same_items(result.environment, action.env + action.escaped_env)
+  }
+
   claim if succeeds {
     result.key.digest == Digest.of(result.key.description.encode())
   }
@@ -60,5 +67,6 @@ pub fn derive(action: Action) -> Plan fails UnreadableInput uses Files {
     }
   }
 
+  proof escapes_only_add_new_names(action)
   Plan { key: describe(action).key(), environment: action.env + action.escaped_env.sorted() }
 }

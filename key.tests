@@ -122,6 +122,12 @@ test "an escaped value reaches the action, and not the key" {
   expect ann.environment.map(variable => variable.name) == ["A", "TZ", "HOME", "USER"]
 }
 
+test "an escaped variable that's empty is still set" {
+  plan = plan_with_escapes([("HOME", "/a"), ("HOME", ""), ("USER", "")])
+  expect plan.environment
+    == Rule {}.env + [Variable { name: "HOME", value: "" }, Variable { name: "USER", value: "" }]
+}
+
 test "escaping a variable again replaces its value" {
   plan = plan_with_escapes([("HOME", "/a"), ("USER", "ann"), ("HOME", "/b"), ("USER", none)])
   expect plan.key.description.escapes == ["HOME", "USER"]
@@ -131,4 +137,32 @@ test "escaping a variable again replaces its value" {
 test "an escape can't override a declared variable" {
   expect plan_with_escapes([("TZ", "UTC")]) fails AlreadyDeclared { name: "TZ" }
   expect "{AlreadyDeclared { name: "TZ" }}" == "the variable TZ is declared, so it can't escape"
+}
+
+// With so few names, steps often meet. Rule declares TZ, and the others sort on both sides of it.
+table Name | spelling: Str {
+  home     | "HOME"
+  zone     | "TZ"
+  user     | "USER"
+}
+
+test "the escapes agree with a plain map, in whatever order they come" (
+  steps: List<(Name, Text?)>,
+) {
+  write_sources()
+  var action = Rule {}.action(), model = Map<Text, Text?>()
+  for (name, value) in steps {
+    if name is :zone {
+      expect action.allow_undeclared("TZ", value) fails AlreadyDeclared { name: "TZ" }
+    } else {
+      action.allow_undeclared(name.spelling, value)
+      model[name.spelling] = value
+    }
+
+    plan = derive(action)
+    set = model.filter_map((escaped, last) => Variable { name: escaped, value: try last })
+    expect plan.environment == Rule {}.env + set.sorted()
+    expect plan.key.description.escapes == model.keys().sorted()
+    expect plan.key.is_shareable() == model.is_empty()
+  }
 }

@@ -1,0 +1,13 @@
+// Proofs about the environment that a plan gives its action.
+
+part of actionkeys
+
+proof fn escapes_only_add_new_names(action: Action) {
+  spec environment = action.env + action.escaped_env.sorted()
+
+  claim environment.all_distinct(variable => variable.name)
+  claim if action.escapes.is_empty() { environment == action.env }
+
+  prove if action.escaped_env.first() is some(variable) { action.escapes.has(variable.name) }
+  prove action.escaped_env.sorted().all_distinct(variable => variable.name)
+}
