@@ -103,7 +103,16 @@ pub restricted fn Action.allow_undeclared(edit self, name: Str, value: Str?) fai
 // Drops the parts of a path that mean nothing, so ./src//a.c becomes src/a.c. A ".." stays, since
 // link/../a.c needn't be a.c, and hashing the wrong file would make the key unsound.
 fn clean_path(path: Str) -> Text {
+  claim lead_the_same_way(result, path) and is_clean(result)
+
+  // No climb to a parent folder is lost or gained.
+  claim result.parts('/').count(name => name == "..") == path.parts('/').count(name => name == "..")
+
   names = path.split('/').filter(name => name != "" and name != ".").join("/")
+  proof spelling_keeps_the_way(path)
+  proof climbs_are_steps(path)
+  proof climbs_are_steps(spelled(path.starts_with("/"), steps_of(path)))
+  prove names == steps_of(path).join("/")
   if path.starts_with("/") { "/{names}" } else if names == "" { "." } else { names }
 }
 
@@ -130,6 +139,22 @@ fn sorted_variables(variables: [Variable]) -> List<Variable> {
 
   proof neighbors_suffice(sorted)
   sorted
+}
+
+// The steps that the system takes to follow a path. An empty part or a "." stays where it is.
+spec fn steps_of(path: [u8]) -> [[u8]] { path.parts('/').filter(name => is_step(name)) }
+
+spec fn is_step(name: [u8]) -> Bool { name != "" and name != "." }
+
+// Whether two paths start from the same folder and take the same steps, whatever links they meet.
+spec fn lead_the_same_way(a: [u8], b: [u8]) -> Bool {
+  a.starts_with("/") == b.starts_with("/") and steps_of(a) == steps_of(b)
+}
+
+// Whether a path has nothing but its steps. It takes "." or "/" to write one that has none.
+spec fn is_clean(path: [u8]) -> Bool {
+  relative = if path.starts_with("/") { path[1..] } else { path }
+  path == "." or path == "/" or relative.parts('/').all(name => is_step(name))
 }
 
 spec fn is_ascending(texts: [Text]) -> Bool { texts.strictly_sorted((a, b) => a < b) }

@@ -1,0 +1,80 @@
+// Proofs that cleaning a path keeps its steps, and that there's one clean way to write them.
+
+part of actionkeys
+
+// The clean path that takes these steps.
+spec fn spelled(is_absolute: Bool, steps: [[u8]]) -> [u8] {
+  if is_absolute { "/" + steps.join("/") } else if steps.size == 0 { "." } else { steps.join("/") }
+}
+
+proof fn parts_have_no_slash(path: [u8]) {
+  claim every name in path.parts('/') { not name.has('/') }
+}
+
+proof fn splitting_undoes_joining(names: [[u8]]) {
+  require names.size > 0, every name in names { not name.has('/') }
+
+  claim names.join("/").parts('/') == names
+
+  last = names.size - 1
+  if last == 0 {
+    parts_one(names[0], '/')
+  } else {
+    splitting_undoes_joining(names[..last])
+    parts_join(names[..last].join("/"), '/', names[last])
+  }
+}
+
+proof fn root_adds_an_empty_part(path: [u8]) {
+  require path.starts_with("/")
+
+  claim path.parts('/') == [""] + path[1..].parts('/')
+  claim steps_of(path) == steps_of(path[1..])
+
+  parts_join("", '/', path[1..])
+}
+
+proof fn spelling_keeps_the_way(path: [u8]) {
+  spec cleaned = spelled(path.starts_with("/"), steps_of(path))
+
+  claim lead_the_same_way(cleaned, path) and is_clean(cleaned)
+  claim (steps_of(path).join("/") == "") == (steps_of(path).size == 0)
+
+  steps = steps_of(path)
+  joined = steps.join("/")
+  parts_have_no_slash(path)
+  if steps.size > 0 {
+    splitting_undoes_joining(steps)
+    prove steps_of(joined) == steps
+    if joined.starts_with("/") { root_adds_an_empty_part(joined) }
+    prove not joined.starts_with("/")
+  }
+
+  if path.starts_with("/") {
+    prove cleaned[1..] == joined
+    root_adds_an_empty_part(cleaned)
+  }
+}
+
+proof fn clean_path_is_spelled(path: [u8]) {
+  require is_clean(path)
+
+  claim path == spelled(path.starts_with("/"), steps_of(path))
+
+  relative = if path.starts_with("/") { path[1..] } else { path }
+  if path.starts_with("/") { root_adds_an_empty_part(path) }
+  parts_rejoin(relative, relative.parts('/'), "/")
+  if path != "." and path != "/" { prove steps_of(relative) == relative.parts('/') }
+}
+
+// However a path is written, it cleans to the same text. So that makes no difference to a key.
+pub proof fn spelling_is_ignored(a: Str, b: Str) {
+  claim (clean_path(a) == clean_path(b)) == lead_the_same_way(a, b)
+
+  clean_path_is_spelled(clean_path(a))
+  clean_path_is_spelled(clean_path(b))
+}
+
+proof fn climbs_are_steps(path: [u8]) {
+  claim path.parts('/').count(name => name == "..") == steps_of(path).count(name => name == "..")
+}

@@ -1,0 +1,66 @@
+// Tries every short path on a real folder with links in it, and lets the system say which file each
+// one names. The claims about paths rest on what we believe about that, and the tests on a fake.
+import actionkeys { Action, Digest, Files, UnreadableInput, Workspace }
+import file_details
+import grants
+import io
+import system
+
+const names: List<Text> = ["", ".", "..", "a.c", "src", "in", "out", "project"]
+const outside = "a file that's outside the workspace"
+
+fn main() {
+  io.with_temp_folder(folder => {
+    io.make_folders("{folder}/project/src/deep")
+    io.save("{folder}/a.c", outside)
+    io.save("{folder}/project/a.c", "top")
+    io.save("{folder}/project/src/a.c", "in src")
+    io.save("{folder}/project/src/deep/a.c", "in deep")
+    file_details.make_symlink("src/deep", "{folder}/project/in")
+    file_details.make_symlink("..", "{folder}/project/out")
+
+    root = system.any_path("{folder}/project").display()
+    var paths = names
+    for _ in 0..4 {
+      paths = names + paths.flat_map(path => names.map(name => "{path}/{name}"))
+    }
+
+    with Files = Workspace.new(grants.readable("{folder}/project")) {
+      for path in paths { check_path(root, path) }
+
+      // A workspace that refused everything would pass those checks.
+      check(digest_of("./in//a.c") == Digest.of("in deep"), "./in//a.c", "isn't read")
+    }
+  })
+}
+
+fn check_path(root: Str, path: Text) {
+  cleaned = Action.new(["cc"], "gcc 13", [path]).inputs[0]
+  contents = contents_at(root, path)
+  if contents is not none {
+    check(contents_at(root, cleaned) == contents, path, "names another file once it's cleaned")
+  }
+
+  digest = digest_of(path) else return
+  check(digest != Digest.of(outside), path, "leaves the workspace")
+  if contents is some(bytes) {
+    check(digest == Digest.of(bytes), path, "has the wrong digest")
+  }
+}
+
+fn contents_at(root: Str, path: Str) -> List<u8>? {
+  io.read(system.any_path("{root}/{path}")) catch e {
+    if e.reason is :missing | :is_folder | :not_folder { return none }
+    fail e
+  }
+}
+
+fn digest_of(path: Text) -> Digest? {
+  action = Action.new(["cc"], "gcc 13", [path])
+  plan = actionkeys.derive(action) catch UnreadableInput(_) { return none }
+  plan.key.description.inputs[0].digest
+}
+
+fn check(is_right: Bool, path: Str, complaint: Str) {
+  if not is_right { panic("{path} {complaint}") }
+}
