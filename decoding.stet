@@ -12,6 +12,8 @@ pub table DecodeError | message: Str {
   not_utf8            | "a text in it isn't UTF-8"
   out_of_order        | "a list in it is out of order or has a repeat"
   trailing_bytes      | "it has bytes after its end"
+  unclean_path        | "a path in it isn't in its clean form"
+  declared_escape     | "a variable in it is both declared and escaped"
 }
 
 pub DecodeError is Shown {
@@ -35,6 +37,11 @@ pub fn Description.decode(bytes: [u8]) -> Description fails DecodeError {
   escapes = read_texts(edit from)
   if not from.is_at_end() { fail DecodeError.trailing_bytes }
   if not is_in_order(inputs, env, outputs, escapes) { fail DecodeError.out_of_order }
+  if not (inputs.all(input => looks_clean(input.path)) and outputs.all(path => looks_clean(path))) {
+    fail DecodeError.unclean_path
+  }
+
+  if escapes.any(name => is_declared(name, env)) { fail DecodeError.declared_escape }
   Description { command, inputs, env, toolchain, outputs, escapes }
 }
 
@@ -49,6 +56,24 @@ fn is_in_order(inputs: [Input], env: [Variable], outputs: [Text], escapes: [Text
     and (every i in 1..env.size { env[i - 1].name < env[i].name })
     and (every i in 1..outputs.size { outputs[i - 1] < outputs[i] })
     and (every i in 1..escapes.size { escapes[i - 1] < escapes[i] })
+}
+
+// Whether `clean_path` would leave a path as it is. This allocates nothing.
+fn looks_clean(path: Str) -> Bool {
+  claim result == is_clean(path)
+
+  if path == "." or path == "/" { return true }
+  path.trim_prefix("/").split('/').all(name => name != "" and name != ".")
+}
+
+// This is a binary search, so that bytes with many variables and escapes can't stall the decoder.
+fn is_declared(name: Str, env: [Variable]) -> Bool {
+  proved require names_ascend(env)
+
+  claim result == env.any(variable => variable.name == name)
+
+  at = env.partition_point(variable => variable.name < name)
+  at < env.size and env[at].name == name
 }
 
 fn read_bytes(edit from: Cursor, size: Int) -> [u8] {

@@ -14,6 +14,8 @@ pub type Description {
 }
   claim paths_ascend(@inputs) and names_ascend(@env)
   claim is_ascending(@outputs) and is_ascending(@escapes)
+  claim @inputs.all(input => is_clean(input.path)) and @outputs.all(path => is_clean(path))
+  claim every variable in @env { not @escapes.has(variable.name) }
 
 // Asks for the digest of each declared input, and stops at the first that can't be read.
 fn describe(action: Action) -> Description {

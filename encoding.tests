@@ -77,3 +77,39 @@ test "a list that's out of order or has a repeat is refused" {
   bytes = describe(action).encode().replace("{list}1", "{list}{each(2, 3)}")
   expect Description.decode(bytes) fails :out_of_order
 }
+
+// Encodes a description with these parts, whether or not an action could give it.
+fn forged(
+  inputs: [Text] = [],
+  env: [Text] = [],
+  outputs: [Text] = [],
+  escapes: [Text] = [],
+) -> List<u8> {
+  var out = copy header.bytes
+  put_texts(edit out, ["cc"])
+  put_inputs(edit out, inputs.map(path => Input { path, digest: Digest.of("") }))
+  put_variables(edit out, env.map(name => Variable { name, value: "" }))
+  put_text(edit out, "gcc")
+  put_texts(edit out, outputs)
+  put_texts(edit out, escapes)
+  out
+}
+
+test "a path that no action could have is refused" {
+  path: Text = each("./a//b", "", "./a", "a//b", "a/", "a/.", "//", "//a", "/.", "./")
+  expect Description.decode(forged(inputs: [path, "z"])) fails :unclean_path
+  expect Description.decode(forged(outputs: [path, "z"])) fails :unclean_path
+}
+
+test "a path that's odd but clean is accepted" {
+  path: Text = each(".", "/", "..", "../a/..", "/a/b", ".a/...", " ")
+  description = Description.decode(forged(inputs: [path], outputs: [path]))
+  expect description.inputs[0].path == path and description.outputs == [path]
+}
+
+test "a name that's both declared and escaped is refused" {
+  env: List<Text> = ["B", "D", "F"]
+  name = env[each(0..3)]
+  expect Description.decode(forged(env: env, escapes: ["A", name, "G"])) fails :declared_escape
+  expect Description.decode(forged(env: env, escapes: ["A", "BB", "E", "G"])).escapes.size == 4
+}

@@ -67,6 +67,15 @@ proof fn clean_path_is_spelled(path: [u8]) {
   if path != "." and path != "/" { prove steps_of(relative) == relative.parts('/') }
 }
 
+proof fn cleaning_keeps_a_clean_path(path: Str) {
+  require is_clean(path)
+
+  claim if clean_path(path) returns cleaned { cleaned == path }
+
+  clean_path_is_spelled(path)
+  if clean_path(path) returns cleaned { clean_path_is_spelled(cleaned) }
+}
+
 // However a path is written, it cleans to the same text. So that makes no difference to a key.
 pub proof fn spelling_is_ignored(a: Str, b: Str) {
   claim (clean_path(a) == clean_path(b)) == lead_the_same_way(a, b)

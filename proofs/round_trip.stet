@@ -12,3 +12,32 @@ pub proof fn every_change_shows_in_the_encoding(a: Description, b: Description) 
 
   decoding_undoes_encoding(a)
 }
+
+// The decoder gives nothing that an action couldn't. Declaring a description's fields again changes
+// none of them, and `allow_undeclared` accepts each of its escapes.
+pub proof fn every_description_can_be_declared(stored: Description, paths: [Text]) {
+  require paths == stored.inputs.map(input => input.path)
+
+  claim not has_conflict(stored.env)
+  claim if Action.new(
+    stored.command, stored.toolchain, paths, stored.env, stored.outputs,
+  ) returns action {
+    action.inputs == paths
+      and action.env == stored.env
+      and action.outputs == stored.outputs
+      and not action.env.any(variable => stored.escapes.has(variable.name))
+  }
+
+  neighbors_suffice(stored.env)
+  if Action.new(
+    stored.command, stored.toolchain, paths, stored.env, stored.outputs,
+  ) returns action {
+    prove every path in paths + stored.outputs { clean_path(path) == path } by {
+      cleaning_keeps_a_clean_path(path)
+    }
+
+    same_members_sorted(action.inputs, paths, (a, b) => a < b)
+    same_members_sorted(action.env, stored.env, (a, b) => a.name < b.name)
+    same_members_sorted(action.outputs, stored.outputs, (a, b) => a < b)
+  }
+}
