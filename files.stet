@@ -32,6 +32,11 @@ pub fn Workspace.new(take root: grants.Readable) -> Workspace { Workspace { root
 
 pub Workspace is Files {
   fn digest(self, path: Str) -> Files.digest uses files.read {
+    // It reads the file that it's asked for and no other, and has a digest only if that worked.
+    claim never uses files except [grants.Readable.read_with]
+    claim before grants.Readable.read_with(_, name, _) { name == path }
+    claim (result is :found(_)) == (grants.Readable.read_with returned _)
+
     var hash = sha256.Sha256.new()
     @root.read_with(path, piece => hash.add(piece)) catch e { return :failed(e.reason) }
     :found(Digest { bytes: hash.digest() })

@@ -48,6 +48,20 @@ pub type Plan { pub readonly key: ActionKey, pub readonly environment: List<Vari
 // Reads an action's declared inputs, and derives its key.
 pub fn derive(action: Action) -> Plan fails UnreadableInput uses Files {
   claim before Files.digest(path) { action.inputs.has(path) }
+
+  // It asks for each input once and in order, stops at one that can't be read, and names that one.
+  claim if succeeds {
+    Files.digest.calls.map(call => call.args.path) == action.inputs
+  }
+
+  claim before Files.digest(_) {
+    every Files.digest(_) returned answer { answer is :found(_) }
+  }
+
+  claim if fails UnreadableInput(e) {
+    last Files.digest(path) returned answer and path == e.path and answer is not :found(_)
+  }
+
   claim fails == any Files.digest(_) returned answer { answer is not :found(_) }
   claim if succeeds { describes(result.key.description, action) }
   claim if succeeds { result.key.is_shareable() == action.escapes.is_empty() }

@@ -29,6 +29,18 @@ test "a file's digest is that of all its contents" {
   expect Disk.open_count() == 0
 }
 
+test "any contents are hashed just as they are" (contents: List<u8>) {
+  Disk.write_file("project/any.bin", contents)
+  expect digest_of("any.bin") == Digest.of(contents)
+}
+
+test "no line ending, byte order mark or other pair of bytes is tidied away" {
+  pairs = List.filled_by(1 << 16, i => u16(i)).flat_map(pair => copy pair.be_bytes()[..])
+  contents = concat([[0xef, 0xbb, 0xbf], pairs, " \r\n"])
+  Disk.write_file("project/pairs.bin", contents)
+  expect digest_of("pairs.bin") == Digest.of(contents)
+}
+
 test "a missing file or a folder has no digest" {
   expect digest_of("src/b.c") fails UnreadableInput { path: "src/b.c", reason: :missing }
   expect digest_of("src") fails UnreadableInput { path: "src", reason: :is_folder }
