@@ -84,3 +84,21 @@ refused private-field 'fn forge(unsound: actionkeys.ActionKey, sound: actionkeys
   _ = actionkeys.ActionKey { digest: unsound.digest, description: sound.description }
 }
 fn main() {}'
+
+# The README's program and its test work with the grants that it lists, and with the shipped fakes.
+example() {
+  awk -v wanted="$1" '/^```/ { inside = /stet/ && ++seen == wanted; next } inside' \
+    "$package/README.md"
+}
+
+awk '{ print }
+  /^limits / { print "  may read project" }
+  /^package / { print "  may use files.read" }' "$scratch/package.stet" > package.stet
+example 1 > src/main.stet
+example 3 > src/main.tests
+mkdir project
+echo "int a;" > project/hello.c
+stet test > "$scratch/report" 2>&1 || give_up "The README's test should have passed:"
+grep -q "1 test passed" "$scratch/report" || give_up "The README's test should have been run:"
+stet run > "$scratch/report" 2>&1 || give_up "The README's program should have run:"
+grep -qx '[0-9a-f]\{64\}' "$scratch/report" || give_up "The README's program should print a key:"
