@@ -112,7 +112,6 @@ fn clean_path(path: Str) -> Text {
   names = path.split('/').filter(name => name != "" and name != ".").join("/")
   proof spelling_keeps_the_way(path)
   proof climbs_are_steps(path)
-  proof climbs_are_steps(spelled(path.starts_with("/"), steps_of(path)))
   prove names == steps_of(path).join("/")
   if path.starts_with("/") { "/{names}" } else if names == "" { "." } else { names }
 }
@@ -131,8 +130,11 @@ fn sorted_variables(variables: [Variable]) -> List<Variable> {
 
   var sorted = variables.sorted()
   sorted.dedup()
+
+  // With the repeats gone, two values of one name have to be neighbors.
   prove sorted.strictly_sorted((a, b) => a < b)
   for i in 1..sorted.size {
+    // The names so far are all different.
     invariant every j in 1..min(i, sorted.size) { sorted[j - 1].name < sorted[j].name }
 
     if sorted[i - 1].name == sorted[i].name { fail ConflictingValues { name: sorted[i].name } }

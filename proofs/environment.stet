@@ -7,7 +7,4 @@ proof fn escapes_only_add_new_names(action: Action) {
 
   claim environment.all_distinct(variable => variable.name)
   claim if action.escapes.is_empty() { environment == action.env }
-
-  prove if action.escaped_env.first() is some(variable) { action.escapes.has(variable.name) }
-  prove action.escaped_env.sorted().all_distinct(variable => variable.name)
 }

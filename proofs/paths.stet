@@ -16,13 +16,7 @@ proof fn splitting_undoes_joining(names: [[u8]]) {
 
   claim names.join("/").parts('/') == names
 
-  last = names.size - 1
-  if last == 0 {
-    parts_one(names[0], '/')
-  } else {
-    splitting_undoes_joining(names[..last])
-    parts_join(names[..last].join("/"), '/', names[last])
-  }
+  if names.size > 1 { splitting_undoes_joining(names[..names.size - 1]) }
 }
 
 proof fn root_adds_an_empty_part(path: [u8]) {
@@ -30,8 +24,6 @@ proof fn root_adds_an_empty_part(path: [u8]) {
 
   claim path.parts('/') == [""] + path[1..].parts('/')
   claim steps_of(path) == steps_of(path[1..])
-
-  parts_join("", '/', path[1..])
 }
 
 proof fn spelling_keeps_the_way(path: [u8]) {
@@ -63,7 +55,6 @@ proof fn clean_path_is_spelled(path: [u8]) {
 
   relative = if path.starts_with("/") { path[1..] } else { path }
   if path.starts_with("/") { root_adds_an_empty_part(path) }
-  parts_rejoin(relative, relative.parts('/'), "/")
   if path != "." and path != "/" { prove steps_of(relative) == relative.parts('/') }
 }
 

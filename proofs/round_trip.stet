@@ -28,7 +28,6 @@ pub proof fn every_description_can_be_declared(stored: Description, paths: [Text
       and not action.env.any(variable => stored.escapes.has(variable.name))
   }
 
-  neighbors_suffice(stored.env)
   if Action.new(
     stored.command, stored.toolchain, paths, stored.env, stored.outputs,
   ) returns action {
