@@ -3,6 +3,7 @@
 ## Open questions
 - **Is a file's executable bit an input?** SPEC.md names only a file's digest, so a key covers contents alone, and `chmod +x` doesn't change it.
 - **Should an escaped variable's value be in the key?** SPEC.md derives keys "from declared inputs only", so the name is and the value isn't. A local cache can then hand back a stale output after that value changes. To prevent that, declare the variable.
+- **Should a variable's name be refused if it's empty, or has `=` or a NUL?** SPEC.md doesn't say, so any text is a name. A build tool that joins names and values with `=` has to refuse those itself, or a name such as `TZ=x` would set `TZ`.
 
 ## Rules that must always hold
 1. I'm never handed a stale output because something that I declared was left out of the key: changing a file's digest, an argument, a variable, the toolchain or an output path changes the canonical encoding.
@@ -15,10 +16,11 @@
 
 ## Other rules that a user would notice
 - Paths and names are compared byte by byte, so case and Unicode form matter. Only `/` separates the parts of a path.
-- `..` stays in a cleaned path, since it may follow a link. An empty path cleans to `.`.
+- `..` stays in a cleaned path, since it may follow a link. An empty path cleans to `.`, and a `/` or `/.` at the end is dropped, so `a.c/` names the file `a.c`.
 - An input is one file. To depend on a folder, declare each file in it.
 - A variable that's empty differs from one that isn't declared.
 - A declared variable can't be escaped, and trying fails with `AlreadyDeclared`.
-- A variable that isn't set still counts as escaped. Escaping one again replaces its value.
+- A variable that isn't set still counts as escaped. One that's empty is set. Escaping one again replaces its value.
+- `decode` doesn't repair what it's given. A path that isn't clean fails with `unclean_path`, and a name that's both declared and escaped with `declared_escape`.
 - `derive` asks for each input once, in order of path, and stops at the first that can't be read. It remembers nothing between calls.
 - In an explanation, arguments are numbered from 0, and of several paths or names that changed, the first in byte order is named.

@@ -35,7 +35,7 @@ The package runs nothing, so a key is only sound if you run the action with `pla
 | `key.is_shareable()` | Says whether the key may be used with a cache that other machines use. |
 | `key.first_change_since(earlier)` | Returns the first field that changed, which prints as in `the input hello.h was changed`. It looks at the command, inputs, variables, toolchain, outputs and escapes, in that order, and shows no values. |
 | `key.description.encode()` | Returns the canonical encoding, whose SHA-256 is the key. It holds the declared variables' values in the clear. [encoding.stet](encoding.stet) has the format. |
-| `Description.decode(bytes).key()` | Gets a stored key back, to compare with a later one. |
+| `Description.decode(bytes).key()` | Gets a stored key back, to compare with a later one. It fails on bytes that no action could give. |
 
 `Workspace` reads the files below one folder, and refuses a path that's absolute or has `..`, and a link that leads out. To read from elsewhere, or to use digests that you already have, provide the `Files` port yourself. It has one operation, `digest(path)`.
 
@@ -48,7 +48,7 @@ var action = compile_hello()
 action.allow_undeclared("HOME", Env.get("HOME"))
 ```
 
-The value goes into `plan.environment`, and only the name goes into the key, in `key.description.escapes`. The key isn't shareable, and prints as `unsound-` and then its digest. The call is a marked opt-out, so a program can ban it with `nobody may use build/actionkeys.Action.allow_undeclared` in its limits.
+The value goes into `plan.environment`, and only the name goes into the key, in `key.description.escapes`. The key isn't shareable, and prints as `unsound-` and then its digest. The call is a marked opt-out, so a program can ban it with `nobody may use build/actionkeys.Action.allow_undeclared` in its limits, or along with every such call by `nobody may use other opt-outs`.
 
 ## Testing your keys
 
@@ -71,11 +71,24 @@ test "an edit to hello.c changes the key" with actionkeys {
 ## What's proved
 
 - The order of the inputs, variables and outputs makes no difference to an action, or to its key if the files have the same digests.
+- Cleaning a path drops only its empty and `.` parts. It keeps every other part in order, including each `..`, and whether the path is absolute. Two paths clean to the same text exactly when they agree in those.
 - A description has everything that was declared, with the digests that `Files` gave, and any change to a description changes its encoding.
-- Decoding an encoding gives back the same description. The decoder accepts no other bytes, always ends and never panics.
-- A key is shareable exactly when no variable was escaped.
-- A plan's environment has every declared variable, and no other unless it's on the escape list.
-- `Files` is asked only about the declared inputs, and there's a key exactly when every answer is a digest.
-- The change that's named really happened, and nothing before it changed. None is named only if the descriptions are the same.
+- Decoding an encoding gives back the same description. The decoder accepts no other bytes, always ends and never panics. What it accepts, some action could give: the lists are in order, the paths are clean, and no name is both declared and escaped.
+- Every key's digest is the SHA-256 of its own description's encoding, and it's shareable exactly when no variable was escaped. Its text has the whole digest, and begins with `unsound-` exactly when it isn't shareable.
+- A plan's environment has every declared variable, and each escaped one with the value that it was last given, even an empty one. It has nothing else, and no name twice.
+- `Files` is asked only about the declared inputs. There's a key exactly when every answer is a digest, and then each input was asked for once, in order. Otherwise the asking stops at the input that the failure names.
+- `Workspace` reads only the path that it's asked for, and gives a digest exactly when that read succeeds.
+- The change that's named really happened, and nothing before it changed. None is named only if the descriptions are the same, so one always is if the digests differ.
 
-These are only tested: that cleaning a path leaves it naming the same file, that `Workspace` hashes a whole file and stays in its folder, that an escaped value reaches the environment, and the text of keys, explanations and errors. That different encodings have different keys rests on SHA-256, from Stet's standard library, which marks it as experimental.
+## Where the proofs stop
+
+These are only tested:
+- That `allow_undeclared` is a marked call which a program can ban, and that a program can't change the fields of an action, a description, a key or a plan. The compiler enforces both, and [test/importers.sh](test/importers.sh) checks that it still does. Nothing checks that a function added to this package isn't a second way to escape.
+- That a cleaned path names the same file on a real system, and that `Workspace` stays in its folder. [test/real_folder.stet](test/real_folder.stet) tries some 37,000 short paths on a folder with links.
+- That `Workspace` hashes a file's whole contents, unaltered.
+- The order of the escaped variables in an environment, the reason in an `UnreadableInput`, the text of explanations and errors, and the fake files.
+
+These are assumed:
+- Different encodings have different keys. That rests on SHA-256, from Stet's standard library, which marks it as experimental.
+- A `Files` provider of your own gives true digests.
+- Stored bytes are the ones that you stored. `decode` checks their form, and can't tell if someone has replaced them with another description, such as one without its escapes. That one has a different digest.
