@@ -75,7 +75,7 @@ test "an edit to hello.c changes the key" with actionkeys {
 - A description has everything that was declared, with the digests that `Files` gave, and any change to a description changes its encoding.
 - Decoding an encoding gives back the same description. The decoder accepts no other bytes, always ends and never panics. What it accepts, some action could give: the lists are in order, the paths are clean, and no name is both declared and escaped.
 - Every key's digest is the SHA-256 of its own description's encoding, and it's shareable exactly when no variable was escaped. Its text has the whole digest, and begins with `unsound-` exactly when it isn't shareable.
-- A plan's environment has every declared variable, and each escaped one with the value that it was last given, even an empty one. It has nothing else, and no name twice.
+- A plan's environment has every declared variable, and each escaped one that's set, with the value that it was last given, even an empty one. It has nothing else, and no name twice.
 - `Files` is asked only about the declared inputs. There's a key exactly when every answer is a digest, and then each input was asked for once, in order. Otherwise the asking stops at the input that the failure names.
 - `Workspace` reads only the path that it's asked for, and gives a digest exactly when that read succeeds.
 - The change that's named really happened, and nothing before it changed. None is named only if the descriptions are the same, so one always is if the digests differ.
