@@ -25,7 +25,7 @@ pub type Action {
   claim is_ascending(@outputs) and is_ascending(@escapes)
   claim @inputs.all(path => is_clean(path)) and @outputs.all(path => is_clean(path))
   claim every variable in @escaped_env { @escapes.has(variable.name) }
-  claim @escaped_env.all_distinct(variable => variable.name)
+  claim names_ascend(@escaped_env)
   claim every variable in @env { not @escapes.has(variable.name) }
 
 pub Action is Equal

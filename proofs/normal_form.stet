@@ -32,6 +32,36 @@ pub proof fn order_is_ignored(
   }
 }
 
+// An action keeps no trace of how it was built. Two are equal exactly when they declare the same
+// things, escape the same names and give those the same values.
+pub proof fn actions_that_say_the_same_are_equal(a: Action, b: Action) {
+  claim (a == b)
+    == (a.command == b.command
+      and a.toolchain == b.toolchain
+      and have_same_items(a.inputs, b.inputs)
+      and have_same_items(a.env, b.env)
+      and have_same_items(a.outputs, b.outputs)
+      and have_same_items(a.escapes, b.escapes)
+      and have_same_items(a.escaped_env, b.escaped_env))
+
+  if have_same_items(a.inputs, b.inputs) {
+    same_members_sorted(a.inputs, b.inputs, (x, y) => x < y)
+  }
+
+  if have_same_items(a.env, b.env) { same_members_sorted(a.env, b.env, (x, y) => x.name < y.name) }
+  if have_same_items(a.outputs, b.outputs) {
+    same_members_sorted(a.outputs, b.outputs, (x, y) => x < y)
+  }
+
+  if have_same_items(a.escapes, b.escapes) {
+    same_members_sorted(a.escapes, b.escapes, (x, y) => x < y)
+  }
+
+  if have_same_items(a.escaped_env, b.escaped_env) {
+    same_members_sorted(a.escaped_env, b.escaped_env, (x, y) => x.name < y.name)
+  }
+}
+
 proof fn neighbors_suffice(variables: [Variable]) {
   require every i in 1..variables.size { variables[i - 1].name < variables[i].name }
 
