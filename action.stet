@@ -98,7 +98,10 @@ pub restricted fn Action.allow_undeclared(edit self, name: Str, value: Str?) fai
   if @env.any(variable => variable.name == name) { fail AlreadyDeclared { name } }
   @escapes = sorted_set(@escapes + [copy name])
   @escaped_env.retain(variable => variable.name != name)
-  if value is some(text) { @escaped_env.push(Variable { name, value: text }) }
+  if value is some(text) {
+    at = @escaped_env.partition_point(variable => variable.name < name)
+    @escaped_env.insert(at, Variable { name, value: text })
+  }
 }
 
 // Drops the parts of a path that mean nothing, so ./src//a.c becomes src/a.c. A ".." stays, since

@@ -65,9 +65,7 @@ pub fn derive(action: Action) -> Plan fails UnreadableInput uses Files {
   claim fails == any Files.digest(_) returned answer { answer is not :found(_) }
   claim if succeeds { describes(result.key.description, action) }
   claim if succeeds { result.key.is_shareable() == action.escapes.is_empty() }
-  claim if succeeds {
-    have_same_items(result.environment, action.env + action.escaped_env)
-  }
+  claim if succeeds { result.environment == action.env + action.escaped_env }
 
   claim if succeeds {
     result.key.digest == Digest.of(result.key.description.encode())
@@ -82,5 +80,5 @@ pub fn derive(action: Action) -> Plan fails UnreadableInput uses Files {
   }
 
   proof escapes_only_add_new_names(action)
-  Plan { key: describe(action).key(), environment: action.env + action.escaped_env.sorted() }
+  Plan { key: describe(action).key(), environment: action.env + action.escaped_env }
 }
