@@ -63,6 +63,21 @@ fn main() {
 accepted "$(escapes_using actionkeys.Action.allow_undeclared)"
 refused "missing-uses: .*allow_undeclared" "$(escapes_using nothing)"
 
+# A ban only holds if there's no other way to put a variable in an action or a plan, and the
+# compiler can't tell that a new function is one. So these are all that may handle either. Before
+# you add to them, see that yours can't let in an undeclared variable, or else mark it.
+cat > "$scratch/handlers" << 'END'
+pub Action is Equal
+pub fn Action.new
+pub fn derive
+pub restricted fn Action.allow_undeclared
+END
+
+stet doc build/actionkeys --quiet | sed -n 's/^[| ]*pub /pub /p' | grep -Ew 'Action|Plan' |
+  grep -Ev '^pub type (Action|Plan) ' | sed 's/(.*//' | LC_ALL=C sort |
+  diff "$scratch/handlers" - > "$scratch/report" ||
+  give_up "Only the listed functions should handle an action or a plan:"
+
 # A program can read each of these fields, and can't change one behind the package's back.
 for field in \
   ActionKey.digest ActionKey.description \
