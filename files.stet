@@ -32,8 +32,9 @@ pub fn Workspace.new(take root: grants.Readable) -> Workspace { Workspace { root
 
 pub Workspace is Files {
   fn digest(self, path: Str) -> Files.digest uses files.read {
-    // It reads the file that it's asked for and no other, and has a digest only if that worked.
+    // It makes one read, of the file that it's asked for, and has a digest only if that worked.
     claim never uses files except [grants.Readable.read_with]
+    claim grants.Readable.read_with.calls.size == 1
     claim before grants.Readable.read_with(_, name, _) { name == path }
     claim (result is :found(_)) == (grants.Readable.read_with returned _)
 
