@@ -3,7 +3,10 @@
 ## Open questions
 - **Is a file's executable bit an input?** SPEC.md names only a file's digest, so a key covers contents alone, and `chmod +x` doesn't change it.
 - **Should an escaped variable's value be in the key?** SPEC.md derives keys "from declared inputs only", so the name is and the value isn't. A local cache can then hand back a stale output after that value changes. To prevent that, declare the variable.
-- **Should a variable's name be refused if it's empty, or has `=` or a NUL?** SPEC.md doesn't say, so any text is a name. A build tool that joins names and values with `=` has to refuse those itself, or a name such as `TZ=x` would set `TZ`.
+- **Should a variable's name be refused if it's empty, or has `=` or a NUL?** SPEC.md doesn't say, so any text is a name. Stet's `exec` refuses to start a child with one. A build tool that joins names and values with `=` has to refuse those itself, or escaping `TZ=x` would override a declared `TZ`.
+- **Should `Workspace` read a path whose `..` stays inside its folder?** It refuses every `..`, so there's no key for an input such as `src/../include/a.h`, which is how `gcc -MM` lists a header. The build tool has to resolve it first.
+- **Should an empty output path be refused?** It cleans to `.`, so a build tool that clears an action's outputs before it runs would clear the whole folder. An output may also be absolute or have `..`.
+- **Should the package notice an input that changes during a build?** It doesn't, even while `Workspace` is reading it, unless the file gets shorter. So the new contents' output can be stored under the old contents' key. A build tool can derive the key again after the run, and store the output only if it's the same.
 
 ## Rules that must always hold
 1. I'm never handed a stale output because something that I declared was left out of the key: changing a file's digest, an argument, a variable, the toolchain or an output path changes the canonical encoding.
@@ -24,3 +27,4 @@
 - `decode` doesn't repair what it's given. A path that isn't clean fails with `unclean_path`, and a name that's both declared and escaped with `declared_escape`.
 - `derive` asks for each input once, in order of path, and stops at the first that can't be read. It remembers nothing between calls.
 - In an explanation, arguments are numbered from 0, and of several paths or names that changed, the first in byte order is named.
+- The text of an explanation or an error quotes an unusual path or name, and cuts it at 1,000 bytes. The value itself has all of it.

@@ -48,11 +48,11 @@ var action = compile_hello()
 action.allow_undeclared("HOME", Env.get("HOME"))
 ```
 
-The value goes into `plan.environment`, and only the name goes into the key, in `key.description.escapes`. The key isn't shareable, and prints as `unsound-` and then its digest. The call is a marked opt-out, so a program can ban it with `nobody may use build/actionkeys.Action.allow_undeclared` in its limits, or along with every such call by `nobody may use other opt-outs`.
+The value goes into `plan.environment`, and only the name goes into the key, in `key.description.escapes`. So even a local cache can give a stale output after that value changes. The key isn't shareable, and prints as `unsound-` and then its digest. The call is a marked opt-out, so a program can ban it with `nobody may use build/actionkeys.Action.allow_undeclared` in its limits, or along with every such call by `nobody may use other opt-outs`.
 
 ## Testing your keys
 
-A test that says `with actionkeys` gets fake files, from [actionkeys.fakes](actionkeys.fakes).
+A test that says `with actionkeys` gets fake files, from [actionkeys.fakes](actionkeys.fakes). Unlike `Workspace`, they accept any path, even one that's absolute or has `..`.
 
 ```stet
 test "an edit to hello.c changes the key" with actionkeys {
@@ -70,23 +70,23 @@ test "an edit to hello.c changes the key" with actionkeys {
 
 ## What's proved
 
-- The order of the inputs, variables and outputs makes no difference to an action, or to its key if the files have the same digests.
+- The order of the inputs, variables and outputs makes no difference to an action, or to its key if the files have the same digests. Two actions are equal exactly when they declare the same things, and escape the same names with the same values.
 - Cleaning a path drops only its empty and `.` parts. It keeps every other part in order, including each `..`, and whether the path is absolute. Two paths clean to the same text exactly when they agree in those.
 - A description has everything that was declared, with the digests that `Files` gave, and any change to a description changes its encoding.
 - Decoding an encoding gives back the same description. The decoder accepts no other bytes, always ends and never panics. What it accepts, some action could give: the lists are in order, the paths are clean, and no name is both declared and escaped.
 - Every key's digest is the SHA-256 of its own description's encoding, and it's shareable exactly when no variable was escaped. Its text has the whole digest, and begins with `unsound-` exactly when it isn't shareable.
-- A plan's environment has every declared variable, and each escaped one that's set, with the value that it was last given, even an empty one. It has nothing else, and no name twice.
+- A plan's environment has every declared variable, and each escaped one that's set, with the value that it was last given, even an empty one. It has nothing else, and no name twice. The declared ones come first, and each group is in order of name.
 - `Files` is asked only about the declared inputs. There's a key exactly when every answer is a digest, and then each input was asked for once, in order. Otherwise the asking stops at the input that the failure names.
-- `Workspace` reads only the path that it's asked for, and gives a digest exactly when that read succeeds.
+- `Workspace` makes one read, of the path that it's asked for, and gives a digest exactly when that read succeeds.
 - The change that's named really happened, and nothing before it changed. None is named only if the descriptions are the same, so one always is if the digests differ.
 
 ## Where the proofs stop
 
 These are only tested:
-- That `allow_undeclared` is a marked call which a program can ban, and that a program can't change the fields of an action, a description, a key or a plan. The compiler enforces both, and [test/importers.sh](test/importers.sh) checks that it still does. Nothing checks that a function added to this package isn't a second way to escape.
+- That `allow_undeclared` is a marked call which a program can ban, and that a program can't change the fields of an action, a description, a key or a plan. The compiler enforces both, and [test/importers.sh](test/importers.sh) checks that it still does. It also fails if another public function handles an action or a plan, since that could be a second way to escape.
 - That a cleaned path names the same file on a real system, and that `Workspace` stays in its folder. [test/real_folder.stet](test/real_folder.stet) tries some 37,000 short paths on a folder with links.
 - That `Workspace` hashes a file's whole contents, unaltered.
-- The order of the escaped variables in an environment, the reason in an `UnreadableInput`, the text of explanations and errors, and the fake files.
+- Which variable an error names, the reason in an `UnreadableInput`, which `DecodeError` is given, the text of explanations and errors, and the fake files.
 
 These are assumed:
 - Different encodings have different keys. That rests on SHA-256, from Stet's standard library, which marks it as experimental.
