@@ -166,3 +166,10 @@ test "the escapes agree with a plain map, in whatever order they come" (
     expect plan.key.is_shareable() == model.is_empty()
   }
 }
+
+test "an escape can't override a declared variable by a name that has = in it" {
+  var action = Action.new(["cc"], "gcc 13", env: [Variable { name: "TZ", value: "UTC" }])
+  _ = action.allow_undeclared("TZ=x", "y") catch _ {}
+  entries = derive(action).environment.map(variable => "{variable.name}={variable.value}")
+  expect entries == ["TZ=UTC"]
+}
