@@ -1,9 +1,9 @@
 # Notes
 
 ## Open questions
+- **Should a value that holds a NUL be refused?** Every value is accepted, as the owner asked, and each `name=value` entry sets only its own name. But a build tool that packs the entries into one block, with a NUL after each, has to refuse such a value itself, or the rest of it would be read as another variable.
 - **Is a file's executable bit an input?** SPEC.md names only a file's digest, so a key covers contents alone, and `chmod +x` doesn't change it.
 - **Should an escaped variable's value be in the key?** SPEC.md derives keys "from declared inputs only", so the name is and the value isn't. A local cache can then hand back a stale output after that value changes. To prevent that, declare the variable.
-- **Should a variable's name be refused if it's empty, or has `=` or a NUL?** SPEC.md doesn't say, so any text is a name. Stet's `exec` refuses to start a child with one. A build tool that joins names and values with `=` has to refuse those itself, or escaping `TZ=x` would override a declared `TZ`.
 - **Should `Workspace` read a path whose `..` stays inside its folder?** It refuses every `..`, so there's no key for an input such as `src/../include/a.h`, which is how `gcc -MM` lists a header. The build tool has to resolve it first.
 - **Should an empty output path be refused?** It cleans to `.`, so a build tool that clears an action's outputs before it runs would clear the whole folder. An output may also be absolute or have `..`.
 - **Should the package notice an input that changes during a build?** It doesn't, even while `Workspace` is reading it, unless the file gets shorter. So the new contents' output can be stored under the old contents' key. A build tool can derive the key again after the run, and store the output only if it's the same.
@@ -16,6 +16,8 @@
 5. An action is given no variable that I didn't declare, unless it's on the visible escape list, and only the marked call puts one there.
 6. Only the files that I declared are read, and if one can't be read, I get no key.
 7. When two keys differ, I'm told the first field that changed, and never one that didn't.
+8. However the names and values in a plan's environment are joined with `=`, no variable is set twice.
+9. `decode` accepts just the descriptions that some action could give.
 
 ## Other rules that a user would notice
 - Paths and names are compared byte by byte, so case and Unicode form matter. Only `/` separates the parts of a path.
@@ -24,7 +26,7 @@
 - A variable that's empty differs from one that isn't declared.
 - A declared variable can't be escaped, and trying fails with `AlreadyDeclared`.
 - A variable that isn't set still counts as escaped. One that's empty is set. Escaping one again replaces its value.
-- `decode` doesn't repair what it's given. A path that isn't clean fails with `unclean_path`, and a name that's both declared and escaped with `declared_escape`.
+- `decode` doesn't repair what it's given. A path that isn't clean fails with `unclean_path`, a name that's both declared and escaped with `declared_escape`, and a name that `Action.new` would refuse with `invalid_name`.
 - `derive` asks for each input once, in order of path, and stops at the first that can't be read. It remembers nothing between calls.
 - In an explanation, arguments are numbered from 0, and of several paths or names that changed, the first in byte order is named.
 - The text of an explanation or an error quotes an unusual path or name, and cuts it at 1,000 bytes. The value itself has all of it.

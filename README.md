@@ -30,7 +30,7 @@ The package runs nothing, so a key is only sound if you run the action with `pla
 
 | Call | What it does |
 |-|-|
-| `Action.new(…)` | Declares an action. It sorts the inputs, variables and outputs, drops repeats, and cleans `./a//b` to `a/b`. It fails if a variable has two values. |
+| `Action.new(…)` | Declares an action. It sorts the inputs, variables and outputs, drops repeats, and cleans `./a//b` to `a/b`. It fails if a variable's name is empty or holds `=` or a NUL, or if a variable has two values. |
 | `derive(action)` | Asks `Files` for each input's digest, and returns a `Plan` with a `key` and an `environment`. It fails if an input can't be read. |
 | `key.is_shareable()` | Says whether the key may be used with a cache that other machines use. |
 | `key.first_change_since(earlier)` | Returns the first field that changed, which prints as in `the input hello.h was changed`. It looks at the command, inputs, variables, toolchain, outputs and escapes, in that order, and shows no values. |
@@ -48,7 +48,7 @@ var action = compile_hello()
 action.allow_undeclared("HOME", Env.get("HOME"))
 ```
 
-The value goes into `plan.environment`, and only the name goes into the key, in `key.description.escapes`. So even a local cache can give a stale output after that value changes. The key isn't shareable, and prints as `unsound-` and then its digest. The call is a marked opt-out, so a program can ban it with `nobody may use build/actionkeys.Action.allow_undeclared` in its limits, or along with every such call by `nobody may use other opt-outs`.
+A name that `Action.new` would refuse fails here too, even if it isn't set. The value goes into `plan.environment`, and only the name goes into the key, in `key.description.escapes`. So even a local cache can give a stale output after that value changes. The key isn't shareable, and prints as `unsound-` and then its digest. The call is a marked opt-out, so a program can ban it with `nobody may use build/actionkeys.Action.allow_undeclared` in its limits, or along with every such call by `nobody may use other opt-outs`.
 
 ## Testing your keys
 

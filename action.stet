@@ -27,8 +27,16 @@ pub type Action {
   claim every variable in @escaped_env { @escapes.has(variable.name) }
   claim names_ascend(@escaped_env)
   claim every variable in @env { not @escapes.has(variable.name) }
+  claim has_valid_names(@env) and @escapes.all(name => is_name(name))
 
 pub Action is Equal
+
+// A variable's name is empty, or holds = or a NUL. Joined to its value, it could set another.
+pub data InvalidName { name: Text }
+
+pub InvalidName is Shown {
+  fn text(self) -> LogLine { "the variable name {@name} is empty, or holds = or a NUL" }
+}
 
 // A variable was declared with two values. If the last one won, order would matter.
 pub data ConflictingValues { name: Text }
@@ -45,13 +53,23 @@ pub fn Action.new(
   inputs: [Text] = [],
   env: [Variable] = [],
   outputs: [Text] = [],
-) -> Action fails ConflictingValues {
-  claim fails == has_conflict(env)
+) -> Action fails InvalidName | ConflictingValues {
+  claim (fails InvalidName) == not has_valid_names(env)
+  claim (fails ConflictingValues) == (has_valid_names(env) and has_conflict(env))
+  claim if fails InvalidName(e) {
+    not is_name(e.name)
+      and env.any(variable => variable.name == e.name)
+      and env.all(variable => is_name(variable.name) or e.name <= variable.name)
+  }
+
   claim if succeeds { result.command == command and result.toolchain == toolchain }
   claim if succeeds { have_same_items(result.env, env) }
   claim if succeeds { have_same_items(result.inputs, inputs.map(clean_path)) }
   claim if succeeds { have_same_items(result.outputs, outputs.map(clean_path)) }
   claim if succeeds { result.escapes.is_empty() }
+
+  invalid = env.filter(variable => not is_valid_name(variable.name))
+  if invalid.min() is some(first) { fail InvalidName { name: first.name } }
 
   Action {
     command,
@@ -71,10 +89,13 @@ pub AlreadyDeclared is Shown {
 
 // Lets the action read a variable that it doesn't declare, and adds the name to `escapes`. Pass the
 // value that it has on this machine, or none if it isn't set. A later call replaces the value.
-pub restricted fn Action.allow_undeclared(edit self, name: Str, value: Str?) fails AlreadyDeclared {
+pub restricted fn Action.allow_undeclared(edit self, name: Str, value: Str?)
+    fails InvalidName | AlreadyDeclared {
   weakens "The key misses this variable's value, so it may match a stale output and can't be shared."
 
-  claim fails == (old @env).any(variable => variable.name == name)
+  claim (fails InvalidName) == not is_name(name)
+  claim (fails AlreadyDeclared) == (old @env).any(variable => variable.name == name)
+  claim if fails InvalidName(e) { e.name == name }
   claim if fails { identical(self, old self) }
   claim if succeeds {
     @escapes.has(name) and have_same_items(@escapes, old @escapes + [copy name])
@@ -95,6 +116,7 @@ pub restricted fn Action.allow_undeclared(edit self, name: Str, value: Str?) fai
   claim @command == old @command and @inputs == old @inputs and @env == old @env
   claim @toolchain == old @toolchain and @outputs == old @outputs
 
+  if not is_valid_name(name) { fail InvalidName { name } }
   if @env.any(variable => variable.name == name) { fail AlreadyDeclared { name } }
   @escapes = sorted_set(@escapes + [copy name])
   @escaped_env.retain(variable => variable.name != name)
@@ -102,6 +124,12 @@ pub restricted fn Action.allow_undeclared(edit self, name: Str, value: Str?) fai
     at = @escaped_env.partition_point(variable => variable.name < name)
     @escaped_env.insert(at, Variable { name, value: text })
   }
+}
+
+fn is_valid_name(name: Str) -> Bool {
+  claim result == is_name(name)
+
+  name != "" and not name.has('=') and not name.has(0)
 }
 
 // Drops the parts of a path that mean nothing, so ./src//a.c becomes src/a.c. A ".." stays, since
@@ -167,6 +195,14 @@ spec fn is_ascending(texts: [Text]) -> Bool { texts.strictly_sorted((a, b) => a 
 
 spec fn names_ascend(variables: [Variable]) -> Bool {
   variables.strictly_sorted((a, b) => a.name < b.name)
+}
+
+spec fn is_name(name: [u8]) -> Bool {
+  name.size > 0 and every byte in name { byte != '=' and byte != 0 }
+}
+
+spec fn has_valid_names(variables: [Variable]) -> Bool {
+  variables.all(variable => is_name(variable.name))
 }
 
 spec fn has_conflict(variables: [Variable]) -> Bool {

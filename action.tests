@@ -29,6 +29,48 @@ test "a variable with two values is refused, whichever comes first" {
 expect "{ConflictingValues { name: "LANG" }}"
   == "the variable LANG is declared with two different values"
 
+test "a bad name is refused before anything else, and the first in byte order is given" {
+  var env = [
+    Variable { name: "b=1", value: "" },
+    Variable { name: "CC", value: "gcc" },
+    Variable { name: "CC", value: "clang" },
+    Variable { name: "a=2", value: "" },
+  ]
+
+  if each(false, true) { env.reverse() }
+  expect Action.new(["cc"], "gcc 13", env: env, outputs: [""]) fails InvalidName { name: "a=2" }
+}
+
+test "a bad name can't be declared or escaped, and trying changes nothing" {
+  name: Text = each("TZ=x", "", "A\0B", "=", "=A", "A=")
+  expect Action.new(["cc"], "gcc 13", env: [Variable { name, value: "" }]) fails InvalidName(
+    declared
+  ) and declared.name == name
+
+  var action = Action.new(["cc"], "gcc 13", env: [Variable { name: "TZ", value: "UTC" }])
+  before = copy action
+  expect action.allow_undeclared(name, each(none, some("y"))) fails InvalidName(escaped)
+    and escaped.name == name
+  expect action == before
+  expect with Files = FakeFiles.new() { derive(action).key.is_shareable() }
+}
+
+test "any other name is accepted, and so is any value" {
+  env = [
+    Variable { name: "CFLAGS", value: "-DX=1" },
+    Variable { name: "NUL", value: "a\0b" },
+    Variable { name: "my var.é", value: "" },
+  ]
+
+  expect Action.new(["cc"], "gcc 13", env: env).env == env
+  var action = Action.new(["cc"], "gcc 13")
+  for variable in env { action.allow_undeclared(variable.name, variable.value) }
+  expect action.escaped_env == env
+}
+
+expect "{InvalidName { name: "TZ=x" }}" == `the variable name "TZ=x" is empty, or holds = or a NUL`
+expect "{InvalidName { name: "" }}" == `the variable name "" is empty, or holds = or a NUL`
+
 test "cleaning a path never makes it name another file" {
   expect clean_path("./src//./a.c") == "src/a.c"
   expect clean_path("out/") == "out"

@@ -14,6 +14,7 @@ pub table DecodeError | message: Str {
   trailing_bytes      | "it has bytes after its end"
   unclean_path        | "a path in it isn't in its clean form"
   declared_escape     | "a variable in it is both declared and escaped"
+  invalid_name        | "a variable's name in it is empty, or holds = or a NUL"
 }
 
 pub DecodeError is Shown {
@@ -42,6 +43,10 @@ pub fn Description.decode(bytes: [u8]) -> Description fails DecodeError {
   }
 
   if escapes.any(name => is_declared(name, env)) { fail DecodeError.declared_escape }
+  if not (env.all(variable => is_valid_name(variable.name)) and escapes.all(is_valid_name)) {
+    fail DecodeError.invalid_name
+  }
+
   Description { command, inputs, env, toolchain, outputs, escapes }
 }
 

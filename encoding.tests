@@ -37,7 +37,12 @@ test "decoding undoes encoding" (
   env: Map<Text, Text>,
 ) {
   for path in paths { Files.write(path, path) }
-  variables = env.map((name, value) => Variable { name, value })
+  var variables = env.map((name, value) => Variable { name, value })
+  while Action.new(command, toolchain, paths, variables, paths) fails InvalidName(e) {
+    expect e.name == "" or e.name.contains("=") or e.name.contains("\0")
+    variables.retain(variable => variable.name != e.name)
+  }
+
   description = describe(Action.new(command, toolchain, paths, variables, paths))
   expect Description.decode(description.encode()) == description
 }
@@ -112,4 +117,19 @@ test "a name that's both declared and escaped is refused" {
   name = env[each(0..3)]
   expect Description.decode(forged(env: env, escapes: ["A", name, "G"])) fails :declared_escape
   expect Description.decode(forged(env: env, escapes: ["A", "BB", "E", "G"])).escapes.size == 4
+}
+
+test "a name that no action could have is refused" {
+  name: Text = each("", "A=B", "A\0B")
+  expect Description.decode(forged(env: [name, "Z"])) fails :invalid_name
+  expect Description.decode(forged(escapes: [name, "Z"])) fails :invalid_name
+}
+
+test "an encoding stops decoding once a name in it is made bad" {
+  var action = Action.new(["cc"], "gcc", env: [Variable { name: "AxB", value: "" }], outputs: ["y"])
+  action.allow_undeclared("CxD", none)
+  bytes = describe(action).encode()
+  expect Description.decode(bytes) == describe(action)
+  expect Description.decode(bytes.replace("AxB", "A=B")) fails :invalid_name
+  expect Description.decode(bytes.replace("CxD", "C=D")) fails :invalid_name
 }

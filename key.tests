@@ -169,7 +169,7 @@ test "the escapes agree with a plain map, in whatever order they come" (
 
 test "an escape can't override a declared variable by a name that has = in it" {
   var action = Action.new(["cc"], "gcc 13", env: [Variable { name: "TZ", value: "UTC" }])
-  _ = action.allow_undeclared("TZ=x", "y") catch _ {}
+  expect action.allow_undeclared("TZ=x", "y") fails InvalidName { name: "TZ=x" }
   entries = derive(action).environment.map(variable => "{variable.name}={variable.value}")
   expect entries == ["TZ=UTC"]
 }

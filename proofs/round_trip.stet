@@ -18,7 +18,8 @@ pub proof fn every_change_shows_in_the_encoding(a: Description, b: Description) 
 pub proof fn every_description_can_be_declared(stored: Description, paths: [Text]) {
   require paths == stored.inputs.map(input => input.path)
 
-  claim not has_conflict(stored.env)
+  claim Action.new(stored.command, stored.toolchain, paths, stored.env, stored.outputs) succeeds
+  claim stored.escapes.all(name => is_name(name))
   claim if Action.new(
     stored.command, stored.toolchain, paths, stored.env, stored.outputs,
   ) returns action {
