@@ -105,3 +105,7 @@ test "repeating an escape leaves an action as it was" {
   action.allow_undeclared("HOME", "/home/ann")
   expect action == before
 }
+
+test "an empty output doesn't become the whole folder" {
+  expect Action.new(["cc"], "gcc 13", outputs: [""]) fails _
+}
