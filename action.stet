@@ -29,6 +29,10 @@ pub type Action {
   claim every variable in @env { not @escapes.has(variable.name) }
   claim has_valid_names(@env) and @escapes.all(name => is_name(name))
 
+  // A tool may clear an output, so none stands for the folder that the action starts in, the root,
+  // or wherever a ".." leads.
+  claim @outputs.all(path => ends_in_name(path))
+
 pub Action is Equal
 
 // A variable's name is empty, or holds = or a NUL. Joined to its value, it could set another.
@@ -190,6 +194,9 @@ spec fn is_clean(path: [u8]) -> Bool {
   relative = if path.starts_with("/") { path[1..] } else { path }
   path == "." or path == "/" or relative.parts('/').all(name => is_step(name))
 }
+
+// Whether the last step along a path is to something that it names.
+spec fn ends_in_name(path: [u8]) -> Bool { steps_of(path).last() is some(name) and name != ".." }
 
 spec fn is_ascending(texts: [Text]) -> Bool { texts.strictly_sorted((a, b) => a < b) }
 

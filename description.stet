@@ -17,6 +17,7 @@ pub type Description {
   claim @inputs.all(input => is_clean(input.path)) and @outputs.all(path => is_clean(path))
   claim every variable in @env { not @escapes.has(variable.name) }
   claim has_valid_names(@env) and @escapes.all(name => is_name(name))
+  claim @outputs.all(path => ends_in_name(path))
 
 // Asks for the digest of each declared input, and stops at the first that can't be read.
 fn describe(action: Action) -> Description {
