@@ -5,7 +5,6 @@
 - **Is a file's executable bit an input?** SPEC.md names only a file's digest, so a key covers contents alone, and `chmod +x` doesn't change it.
 - **Should an escaped variable's value be in the key?** SPEC.md derives keys "from declared inputs only", so the name is and the value isn't. A local cache can then hand back a stale output after that value changes. To prevent that, declare the variable.
 - **Should `Workspace` read a path whose `..` stays inside its folder?** It refuses every `..`, so there's no key for an input such as `src/../include/a.h`, which is how `gcc -MM` lists a header. The build tool has to resolve it first.
-- **Should an empty output path be refused?** It cleans to `.`, so a build tool that clears an action's outputs before it runs would clear the whole folder. An output may also be absolute or have `..`.
 - **Should the package notice an input that changes during a build?** It doesn't, even while `Workspace` is reading it, unless the file gets shorter. So the new contents' output can be stored under the old contents' key. A build tool can derive the key again after the run, and store the output only if it's the same.
 
 ## Rules that must always hold
@@ -21,12 +20,14 @@
 
 ## Other rules that a user would notice
 - Paths and names are compared byte by byte, so case and Unicode form matter. Only `/` separates the parts of a path.
-- `..` stays in a cleaned path, since it may follow a link. An empty path cleans to `.`, and a `/` or `/.` at the end is dropped, so `a.c/` names the file `a.c`.
+- `..` stays in a cleaned path, since it may follow a link. An empty input path cleans to `.`, and a `/` or `/.` at the end is dropped, so `a.c/` names the file `a.c`.
 - An input is one file. To depend on a folder, declare each file in it.
+- An output is judged by its spelling alone. One that names a folder is accepted, even `../project` from inside `project`.
+- Of several bad outputs, the error gives the first in byte order as they were declared, and not as they're cleaned.
 - A variable that's empty differs from one that isn't declared.
 - A declared variable can't be escaped, and trying fails with `AlreadyDeclared`.
 - A variable that isn't set still counts as escaped. One that's empty is set. Escaping one again replaces its value.
-- `decode` doesn't repair what it's given. A path that isn't clean fails with `unclean_path`, a name that's both declared and escaped with `declared_escape`, and a name that `Action.new` would refuse with `invalid_name`.
+- `decode` doesn't repair what it's given. A path that isn't clean fails with `unclean_path`, a name that's both declared and escaped with `declared_escape`, and a name or an output that `Action.new` would refuse with `invalid_name` or `invalid_output`.
 - `derive` asks for each input once, in order of path, and stops at the first that can't be read. It remembers nothing between calls.
 - In an explanation, arguments are numbered from 0, and of several paths or names that changed, the first in byte order is named.
 - The text of an explanation or an error quotes an unusual path or name, and cuts it at 1,000 bytes. The value itself has all of it.

@@ -30,7 +30,7 @@ The package runs nothing, so a key is only sound if you run the action with `pla
 
 | Call | What it does |
 |-|-|
-| `Action.new(…)` | Declares an action. It sorts the inputs, variables and outputs, drops repeats, and cleans `./a//b` to `a/b`. It fails if a variable's name is empty or holds `=` or a NUL, or if a variable has two values. |
+| `Action.new(…)` | Declares an action. It sorts the inputs, variables and outputs, drops repeats, and cleans `./a//b` to `a/b`. It fails if a variable's name is empty or holds `=` or a NUL, if a variable has two values, or if an output doesn't end in a name, such as `""`, `/` or `out/..`. It checks those in that order, and gives the first culprit in byte order. |
 | `derive(action)` | Asks `Files` for each input's digest, and returns a `Plan` with a `key` and an `environment`. It fails if an input can't be read. |
 | `key.is_shareable()` | Says whether the key may be used with a cache that other machines use. |
 | `key.first_change_since(earlier)` | Returns the first field that changed, which prints as in `the input hello.h was changed`. It looks at the command, inputs, variables, toolchain, outputs and escapes, in that order, and shows no values. |

@@ -49,6 +49,14 @@ pub ConflictingValues is Shown {
   fn text(self) -> LogLine { "the variable {@name} is declared with two different values" }
 }
 
+// An output doesn't end in a name, so a tool that cleared it could clear the whole project. The
+// path is as it was declared.
+pub data InvalidOutput { path: Text }
+
+pub InvalidOutput is Shown {
+  fn text(self) -> LogLine { "the output {@path} doesn't end in a name" }
+}
+
 // Declares an action. `toolchain` is any text that changes whenever the tools do, such as a
 // version and a digest. The paths in `inputs` and `outputs` are separated by slashes.
 pub fn Action.new(
@@ -57,13 +65,26 @@ pub fn Action.new(
   inputs: [Text] = [],
   env: [Variable] = [],
   outputs: [Text] = [],
-) -> Action fails InvalidName | ConflictingValues {
+) -> Action fails InvalidName | ConflictingValues | InvalidOutput {
+  // A bad name comes first, then a variable with two values, then a bad output.
   claim (fails InvalidName) == not has_valid_names(env)
   claim (fails ConflictingValues) == (has_valid_names(env) and has_conflict(env))
+  claim (fails InvalidOutput)
+    == (has_valid_names(env)
+      and not has_conflict(env)
+      and not outputs.all(path => ends_in_name(path)))
+
+  // Of several bad names or outputs, it gives the first in byte order.
   claim if fails InvalidName(e) {
     not is_name(e.name)
       and env.any(variable => variable.name == e.name)
       and env.all(variable => is_name(variable.name) or e.name <= variable.name)
+  }
+
+  claim if fails InvalidOutput(e) {
+    not ends_in_name(e.path)
+      and outputs.has(e.path)
+      and outputs.all(path => ends_in_name(path) or e.path <= path)
   }
 
   claim if succeeds { result.command == command and result.toolchain == toolchain }
@@ -74,11 +95,15 @@ pub fn Action.new(
 
   invalid = env.filter(variable => not is_valid_name(variable.name))
   if invalid.min() is some(first) { fail InvalidName { name: first.name } }
+  variables = sorted_variables(env)
+  if outputs.filter(path => not is_valid_output(path)).min() is some(path) {
+    fail InvalidOutput { path }
+  }
 
   Action {
     command,
     inputs: sorted_set(inputs.map(clean_path)),
-    env: sorted_variables(env),
+    env: variables,
     toolchain,
     outputs: sorted_set(outputs.map(clean_path)),
   }
@@ -134,6 +159,12 @@ fn is_valid_name(name: Str) -> Bool {
   claim result == is_name(name)
 
   name != "" and not name.has('=') and not name.has(0)
+}
+
+fn is_valid_output(path: Str) -> Bool {
+  claim result == ends_in_name(path)
+
+  path.split('/').filter(name => name != "" and name != ".").last() is some(last) and last != ".."
 }
 
 // Drops the parts of a path that mean nothing, so ./src//a.c becomes src/a.c. A ".." stays, since

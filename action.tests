@@ -107,5 +107,33 @@ test "repeating an escape leaves an action as it was" {
 }
 
 test "an empty output doesn't become the whole folder" {
-  expect Action.new(["cc"], "gcc 13", outputs: [""]) fails _
+  expect Action.new(["cc"], "gcc 13", outputs: [""]) fails InvalidOutput { path: "" }
 }
+
+test "an output that doesn't end in a name is refused, as it was written" {
+  path: Text = each("./", "//", "..", "out/../.", ".", "/", "/..", "../../")
+  expect Action.new(["cc"], "gcc 13", outputs: ["a.o", path]) fails InvalidOutput(e)
+    and e.path == path
+}
+
+test "of several bad outputs, the first as they're written is given" {
+  var outputs: List<Text> = ["out/..", each("./", "./z/..")]
+  first = outputs[1]
+  if each(false, true) { outputs.reverse() }
+  expect Action.new(["cc"], "gcc 13", outputs: outputs) fails InvalidOutput(e) and e.path == first
+}
+
+test "a variable with two values is refused before a bad output" {
+  env = [Variable { name: "CC", value: "gcc" }, Variable { name: "CC", value: "clang" }]
+  expect Action.new(["cc"], "gcc 13", env: env, outputs: [""]) fails ConflictingValues {
+    name: "CC",
+  }
+}
+
+test "any other output is accepted" {
+  action =
+    Action.new(["cc"], "gcc 13", outputs: ["out/", "/tmp/a.o", "../build/a.o", "...", "a..", "b/."])
+  expect action.outputs == ["...", "../build/a.o", "/tmp/a.o", "a..", "b", "out"]
+}
+
+expect "{InvalidOutput { path: "" }}" == `the output "" doesn't end in a name`

@@ -15,6 +15,7 @@ pub table DecodeError | message: Str {
   unclean_path        | "a path in it isn't in its clean form"
   declared_escape     | "a variable in it is both declared and escaped"
   invalid_name        | "a variable's name in it is empty, or holds = or a NUL"
+  invalid_output      | "an output in it doesn't end in a name"
 }
 
 pub DecodeError is Shown {
@@ -47,6 +48,7 @@ pub fn Description.decode(bytes: [u8]) -> Description fails DecodeError {
     fail DecodeError.invalid_name
   }
 
+  if not outputs.all(is_valid_output) { fail DecodeError.invalid_output }
   Description { command, inputs, env, toolchain, outputs, escapes }
 }
 

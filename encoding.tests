@@ -43,7 +43,14 @@ test "decoding undoes encoding" (
     variables.retain(variable => variable.name != e.name)
   }
 
-  description = describe(Action.new(command, toolchain, paths, variables, paths))
+  var outputs = paths
+  while Action.new(command, toolchain, paths, variables, outputs) fails InvalidOutput(e) {
+    cleaned = clean_path(e.path)
+    expect cleaned is "." | "/" | ".." or cleaned.ends_with("/..")
+    outputs.retain(path => path != e.path)
+  }
+
+  description = describe(Action.new(command, toolchain, paths, variables, outputs))
   expect Description.decode(description.encode()) == description
 }
 
@@ -107,9 +114,15 @@ test "a path that no action could have is refused" {
 }
 
 test "a path that's odd but clean is accepted" {
-  path: Text = each(".", "/", "..", "../a/..", "/a/b", ".a/...", " ")
+  path: Text = each("../a", "/a/b", ".a/...", " ")
   description = Description.decode(forged(inputs: [path], outputs: [path]))
   expect description.inputs[0].path == path and description.outputs == [path]
+}
+
+test "a clean path that doesn't end in a name is accepted as an input, and not as an output" {
+  path: Text = each(".", "/", "..", "../a/..")
+  expect Description.decode(forged(inputs: [path])).inputs[0].path == path
+  expect Description.decode(forged(outputs: [path, "z"])) fails :invalid_output
 }
 
 test "a name that's both declared and escaped is refused" {
@@ -125,11 +138,14 @@ test "a name that no action could have is refused" {
   expect Description.decode(forged(escapes: [name, "Z"])) fails :invalid_name
 }
 
-test "an encoding stops decoding once a name in it is made bad" {
+test "an encoding stops decoding once a name or an output in it is made bad" {
   var action = Action.new(["cc"], "gcc", env: [Variable { name: "AxB", value: "" }], outputs: ["y"])
   action.allow_undeclared("CxD", none)
   bytes = describe(action).encode()
   expect Description.decode(bytes) == describe(action)
   expect Description.decode(bytes.replace("AxB", "A=B")) fails :invalid_name
   expect Description.decode(bytes.replace("CxD", "C=D")) fails :invalid_name
+  expect Description.decode(
+    bytes.replace(concat([size(1), "y"]), concat([size(1), "."]))
+  ) fails :invalid_output
 }
