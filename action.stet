@@ -74,12 +74,14 @@ pub fn Action.new(
       and not has_conflict(env)
       and not outputs.all(path => ends_in_name(path)))
 
-  // Of several bad names or outputs, it gives the first in byte order.
+  // Of several that are at fault in the same way, it gives the first in byte order.
   claim if fails InvalidName(e) {
     not is_name(e.name)
       and env.any(variable => variable.name == e.name)
       and env.all(variable => is_name(variable.name) or e.name <= variable.name)
   }
+
+  claim if fails ConflictingValues(e) { is_first_conflict(e.name, env) }
 
   claim if fails InvalidOutput(e) {
     not ends_in_name(e.path)
@@ -192,6 +194,7 @@ fn sorted_set(take texts: List<Text>) -> List<Text> {
 
 fn sorted_variables(variables: [Variable]) -> List<Variable> {
   claim fails == has_conflict(variables)
+  claim if fails ConflictingValues(e) { is_first_conflict(e.name, variables) }
   claim if succeeds { names_ascend(result) and have_same_items(result, variables) }
 
   var sorted = variables.sorted()
@@ -203,7 +206,10 @@ fn sorted_variables(variables: [Variable]) -> List<Variable> {
     // The names so far are all different.
     invariant every j in 1..min(i, sorted.size) { sorted[j - 1].name < sorted[j].name }
 
-    if sorted[i - 1].name == sorted[i].name { fail ConflictingValues { name: sorted[i].name } }
+    if sorted[i - 1].name == sorted[i].name {
+      proof first_clash_is_first_conflict(sorted, i)
+      fail ConflictingValues { name: sorted[i].name }
+    }
   }
 
   proof neighbors_suffice(sorted)
@@ -247,6 +253,17 @@ spec fn has_conflict(variables: [Variable]) -> Bool {
   any a in variables {
     any b in variables { a.name == b.name and a.value != b.value }
   }
+}
+
+spec fn is_first_conflict(name: Str, variables: [Variable]) -> Bool {
+  (any a in variables {
+    any b in variables { a.name == name and b.name == name and a.value != b.value }
+  })
+    and every a in variables {
+      every b in variables {
+        if a.name == b.name and a.value != b.value { name <= a.name }
+      }
+    }
 }
 
 spec fn have_same_items<T: Exact + Equal>(a: [T], b: [T]) -> Bool {

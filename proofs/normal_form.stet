@@ -2,7 +2,8 @@
 
 part of actionkeys
 
-// The order of an action's inputs, variables and outputs makes no difference to it.
+// The order of an action's inputs, variables and outputs makes no difference to it, or to the error
+// if it's refused.
 pub proof fn order_is_ignored(
   command: [Text],
   toolchain: Str,
@@ -19,6 +20,11 @@ pub proof fn order_is_ignored(
 
   claim if Action.new(command, toolchain, inputs, env, outputs) returns action {
     Action.new(command, toolchain, other_inputs, other_env, other_outputs) == action
+  }
+
+  claim if Action.new(command, toolchain, inputs, env, outputs) fails problem {
+    Action.new(command, toolchain, other_inputs, other_env, other_outputs) fails other
+      and other == problem
   }
 
   permutation_map(inputs, other_inputs, clean_path)
@@ -67,6 +73,18 @@ proof fn neighbors_suffice(variables: [Variable]) {
 
   claim names_ascend(variables)
   claim not has_conflict(variables)
+}
+
+proof fn first_clash_is_first_conflict(sorted: [Variable], at: Int) {
+  require 1 <= at < sorted.size, sorted.strictly_sorted((a, b) => a < b)
+  require names_ascend(sorted[..at]), sorted[at - 1].name == sorted[at].name
+
+  claim is_first_conflict(sorted[at].name, sorted)
+
+  prove sorted[at - 1].value != sorted[at].value
+  prove every i in at..sorted.size { sorted[at].name <= sorted[i].name }
+
+  neighbors_suffice(sorted[..at])
 }
 
 // So two actions that differ only in order get the same key, since they're the same action.
