@@ -11,7 +11,7 @@ const outside = "a file that's outside the workspace"
 
 fn main() {
   io.with_temp_folder(folder => {
-    io.make_folders("{folder}/project/src/deep")
+    io.make_folders("{folder}/project/src/deep/src")
     io.save("{folder}/a.c", outside)
     io.save("{folder}/project/a.c", "top")
     io.save("{folder}/project/src/a.c", "in src")
@@ -28,8 +28,8 @@ fn main() {
     with Files = Workspace.new(grants.readable("{folder}/project")) {
       for path in paths { check_path(root, path) }
 
-      // A workspace that refused everything would pass those checks.
-      check(digest_of("./in//a.c") == Digest.of("in deep"), "./in//a.c", "isn't read")
+      // The checks would be empty if the folder had nothing to read.
+      check(answer_for("./in//a.c") == :found(Digest.of("in deep")), "./in//a.c", "isn't read")
     }
   })
 }
@@ -41,11 +41,41 @@ fn check_path(root: Str, path: Text) {
     check(contents_at(root, cleaned) == contents, path, "names another file once it's cleaned")
   }
 
-  digest = digest_of(path) else return
+  answer = answer_for(path)
+  expected = expected_answer(root, cleaned)
+  check(answer == expected, path, "gives {answer}, and should give {expected}")
+
+  :found(digest) = answer else return
   check(digest != Digest.of(outside), path, "leaves the workspace")
   if contents is some(bytes) {
     check(digest == Digest.of(bytes), path, "has the wrong digest")
   }
+}
+
+// Has the system follow a clean path, and looks where it has got to before each step.
+fn expected_answer(root: Str, path: Str) -> Files.digest {
+  if path.starts_with("/") { return :failed(:invalid) }
+  var walked: Text = root
+  for name in path.split('/') {
+    if name == ".." and (is_link(walked) or is_same_place(walked, root)) {
+      return :failed(:invalid)
+    }
+
+    if is_same_place(walked, "{root}/..") { return :failed(:denied) }
+    walked.add("/{name}")
+  }
+
+  if is_same_place(walked, "{root}/..") { return :failed(:denied) }
+  contents = io.read(system.any_path(walked)) catch e { return :failed(e.reason) }
+  :found(Digest.of(contents))
+}
+
+fn is_link(path: Str) -> Bool { io.stat_no_follow(system.any_path(path))?.kind == :link }
+
+fn is_same_place(a: Str, b: Str) -> Bool {
+  io.stat(system.any_path(a)) is some(one)
+    and io.stat(system.any_path(b)) is some(other)
+    and one.is_same_file(other)
 }
 
 fn contents_at(root: Str, path: Str) -> List<u8>? {
@@ -55,10 +85,10 @@ fn contents_at(root: Str, path: Str) -> List<u8>? {
   }
 }
 
-fn digest_of(path: Text) -> Digest? {
+fn answer_for(path: Text) -> Files.digest {
   action = Action.new(["cc"], "gcc 13", [path])
-  plan = actionkeys.derive(action) catch UnreadableInput(_) { return none }
-  plan.key.description.inputs[0].digest
+  plan = actionkeys.derive(action) catch UnreadableInput(e) { return :failed(e.reason) }
+  :found(plan.key.description.inputs[0].digest)
 }
 
 fn check(is_right: Bool, path: Str, complaint: Str) {
