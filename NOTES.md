@@ -4,7 +4,6 @@
 - **Should a value that holds a NUL be refused?** Every value is accepted, as the owner asked, and each `name=value` entry sets only its own name. But a build tool that packs the entries into one block, with a NUL after each, has to refuse such a value itself, or the rest of it would be read as another variable.
 - **Is a file's executable bit an input?** SPEC.md names only a file's digest, so a key covers contents alone, and `chmod +x` doesn't change it.
 - **Should an escaped variable's value be in the key?** SPEC.md derives keys "from declared inputs only", so the name is and the value isn't. A local cache can then hand back a stale output after that value changes. To prevent that, declare the variable.
-- **Should `Workspace` read a path whose `..` stays inside its folder?** It refuses every `..`, so there's no key for an input such as `src/../include/a.h`, which is how `gcc -MM` lists a header. The build tool has to resolve it first.
 - **Should the package notice an input that changes during a build?** It doesn't, even while `Workspace` is reading it, unless the file gets shorter. So the new contents' output can be stored under the old contents' key. A build tool can derive the key again after the run, and store the output only if it's the same.
 
 ## Rules that must always hold
@@ -17,10 +16,14 @@
 7. When two keys differ, I'm told the first field that changed, and never one that didn't.
 8. However the names and values in a plan's environment are joined with `=`, no variable is set twice.
 9. `decode` accepts just the descriptions that some action could give.
+10. The digest that `Workspace` gives is that of the file that the system would open at the declared path, and never of one outside its folder.
 
 ## Other rules that a user would notice
 - Paths and names are compared byte by byte, so case and Unicode form matter. Only `/` separates the parts of a path.
 - `..` stays in a cleaned path, since it may follow a link. An empty input path cleans to `.`, and a `/` or `/.` at the end is dropped, so `a.c/` names the file `a.c`.
+- `Workspace` follows a path from the left, and the first fault gives the reason. So `nope/../../a.c` is `missing`, and `../nope/../a.c` is `invalid`.
+- `Workspace` only looks at what kind of thing a `..` steps back out of, so it needs no permission to search that folder. With `grants.readable_files`, the folder has to be listed, or the reason is `denied`.
+- If `Workspace` is asked directly, and not through `derive`, it refuses a path that isn't clean as `invalid`.
 - An input is one file. To depend on a folder, declare each file in it.
 - An output is judged by its spelling alone. One that names a folder is accepted, even `../project` from inside `project`.
 - Of several bad outputs, the error gives the first in byte order as they were declared, and not as they're cleaned.

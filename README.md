@@ -37,7 +37,7 @@ The package runs nothing, so a key is only sound if you run the action with `pla
 | `key.description.encode()` | Returns the canonical encoding, whose SHA-256 is the key. It holds the declared variables' values in the clear. [encoding.stet](encoding.stet) has the format. |
 | `Description.decode(bytes).key()` | Gets a stored key back, to compare with a later one. It fails on bytes that no action could give. |
 
-`Workspace` reads the files below one folder, and refuses a path that's absolute or has `..`, and a link that leads out. To read from elsewhere, or to use digests that you already have, provide the `Files` port yourself. It has one operation, `digest(path)`.
+`Workspace` reads the files below one folder. A path may have a `..` that steps back out of a real folder below that one, as in `src/../include/a.h`, though that's a different input from `include/a.h`. It refuses an absolute path, a link that leads out, a `..` that steps back out of a link, and one that climbs above its folder. To read from elsewhere, or to use digests that you already have, provide the `Files` port yourself. It has one operation, `digest(path)`.
 
 ## Undeclared variables
 
@@ -52,7 +52,7 @@ A name that `Action.new` would refuse fails here too, even if it isn't set. The 
 
 ## Testing your keys
 
-A test that says `with actionkeys` gets fake files, from [actionkeys.fakes](actionkeys.fakes). Unlike `Workspace`, they accept any path, even one that's absolute or has `..`.
+A test that says `with actionkeys` gets fake files, from [actionkeys.fakes](actionkeys.fakes). Unlike `Workspace`, they accept any path, even an absolute one, and they don't follow a `..`, so `src/../a.c` and `a.c` are two files.
 
 ```stet
 test "an edit to hello.c changes the key" with actionkeys {
@@ -77,7 +77,7 @@ test "an edit to hello.c changes the key" with actionkeys {
 - Every key's digest is the SHA-256 of its own description's encoding, and it's shareable exactly when no variable was escaped. Its text has the whole digest, and begins with `unsound-` exactly when it isn't shareable.
 - A plan's environment has every declared variable, and each escaped one that's set, with the value that it was last given, even an empty one. It has nothing else, and no name twice. The declared ones come first, and each group is in order of name.
 - `Files` is asked only about the declared inputs. There's a key exactly when every answer is a digest, and then each input was asked for once, in order. Otherwise the asking stops at the input that the failure names.
-- `Workspace` makes one read, of the path that it's asked for, and gives a digest exactly when that read succeeds.
+- Unless it refuses a path, `Workspace` makes one read, and gives a digest exactly when that read succeeds.
 - The change that's named really happened, and nothing before it changed. None is named only if the descriptions are the same, so one always is if the digests differ.
 
 ## Where the proofs stop

@@ -24,24 +24,63 @@ pub port Files {
   digest(path: Str) within forever -> found(Digest) | failed(system.FsError)
 }
 
-// Reads the files below one folder, a piece at a time, so their size doesn't matter. It refuses a
-// path that's absolute or has "..", and a link that leads out of the folder.
+// Reads the files below one folder, a piece at a time, so their size doesn't matter. It refuses an
+// absolute path, a link that leads out of the folder, and a ".." that steps back out of a link or
+// climbs above the folder.
 pub type Workspace { root: grants.Readable }
 
 pub fn Workspace.new(take root: grants.Readable) -> Workspace { Workspace { root } }
 
 pub Workspace is Files {
   fn digest(self, path: Str) -> Files.digest uses files.read {
-    // It makes one read, of the file that it's asked for, and has a digest only if that worked.
-    claim never uses files except [grants.Readable.read_with]
-    claim grants.Readable.read_with.calls.size == 1
-    claim before grants.Readable.read_with(_, name, _) { name == path }
+    // Unless the path is refused, it makes one read, of the file that it's asked for. It has a
+    // digest only if that worked.
+    claim never uses files except [grants.Readable.read_with, grants.Readable.stat]
+    claim Workspace.resolve.calls.size == 1
+    claim grants.Readable.read_with.calls.size == if Workspace.resolve returned _ { 1 } else { 0 }
+    claim before grants.Readable.read_with(_, name, _) {
+      any Workspace.resolve(_, asked) returned resolved { asked == path and name == resolved }
+    }
+
     claim (result is :found(_)) == (grants.Readable.read_with returned _)
 
+    name = @resolve(path) catch reason { return :failed(reason) }
     var hash = sha256.Sha256.new()
-    @root.read_with(path, piece => hash.add(piece)) catch e { return :failed(e.reason) }
+    @root.read_with(name, piece => hash.add(piece)) catch e { return :failed(e.reason) }
     :found(Digest { bytes: hash.digest() })
   }
+}
+
+// Returns a path to the same place that has no "..", since `root` accepts none.
+fn Workspace.resolve(self, path: Str) -> Text fails system.FsError {
+  claim if not path.parts('/').has("..") {
+    succeeds and result == path and grants.Readable.stat never called
+  }
+
+  if not path.split('/').has("..") { return path }
+
+  // Every part has to be a real step, or the ".." in ./../a.c would seem to undo the ".".
+  if path.starts_with("/") or not looks_clean(path) { fail :invalid }
+  var names = List<Str>()
+  for name in path.split('/') {
+    if name != ".." {
+      names.push(name)
+    } else {
+      if names.is_empty() { fail :invalid }
+      @check_real_folder(names.join("/"))
+      _ = names.pop()
+    }
+  }
+
+  if names.is_empty() { "." } else { names.join("/") }
+}
+
+// A ".." undoes a step into a real folder. After a link, it leads to the parent of the link's
+// target.
+fn Workspace.check_real_folder(self, path: Str) fails system.FsError {
+  stat = (@root.stat(path) catch e { fail e.reason }) else fail :missing
+  if stat.kind is :link { fail :invalid }
+  if stat.kind is not :folder { fail :not_folder }
 }
 
 // A declared input has no digest, so there's no key.

@@ -56,13 +56,16 @@ fn check_path(root: Str, path: Text) {
 fn expected_answer(root: Str, path: Str) -> Files.digest {
   if path.starts_with("/") { return :failed(:invalid) }
   var walked: Text = root
-  for name in path.split('/') {
-    if name == ".." and (is_link(walked) or is_same_place(walked, root)) {
-      return :failed(:invalid)
-    }
 
+  // For each step that no ".." has undone yet, whether it was into a link.
+  var were_links = List<Bool>()
+  for name in path.split('/') {
+    if not io.exists(system.any_path(walked)) { break }
+    if name == ".." and were_links.last() == true { return :failed(:invalid) }
     if is_same_place(walked, "{root}/..") { return :failed(:denied) }
+    if name == ".." and is_same_place(walked, root) { return :failed(:invalid) }
     walked.add("/{name}")
+    if name == ".." { _ = were_links.pop() } else { were_links.push(is_link(walked)) }
   }
 
   if is_same_place(walked, "{root}/..") { return :failed(:denied) }
@@ -70,7 +73,9 @@ fn expected_answer(root: Str, path: Str) -> Files.digest {
   :found(Digest.of(contents))
 }
 
-fn is_link(path: Str) -> Bool { io.stat_no_follow(system.any_path(path))?.kind == :link }
+fn is_link(path: Str) -> Bool {
+  file_details.metadata(system.any_path(path), follow: false)?.kind == :link
+}
 
 fn is_same_place(a: Str, b: Str) -> Bool {
   io.stat(system.any_path(a)) is some(one)
