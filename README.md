@@ -77,18 +77,19 @@ test "an edit to hello.c changes the key" with actionkeys {
 - Every key's digest is the SHA-256 of its own description's encoding, and it's shareable exactly when no variable was escaped. Its text has the whole digest, and begins with `unsound-` exactly when it isn't shareable.
 - A plan's environment has every declared variable, and each escaped one that's set, with the value that it was last given, even an empty one. It has nothing else, and no name twice. The declared ones come first, and each group is in order of name.
 - `Files` is asked only about the declared inputs. There's a key exactly when every answer is a digest, and then each input was asked for once, in order. Otherwise the asking stops at the input that the failure names.
-- Unless it refuses a path, `Workspace` makes one read, and gives a digest exactly when that read succeeds.
+- Unless it refuses a path, `Workspace` makes one read, and gives a digest exactly when that read succeeds. A path with no `..` is read as it is. One with a `..` is read exactly when it's clean and relative, never climbs above the folder, and each step that was looked at is a real folder. What's read then leads to the same place as the path that was asked for, whatever links are on the way.
 - The change that's named really happened, and nothing before it changed. None is named only if the descriptions are the same, so one always is if the digests differ.
 
 ## Where the proofs stop
 
 These are only tested:
 - That `allow_undeclared` is a marked call which a program can ban, and that a program can't change the fields of an action, a description, a key or a plan. The compiler enforces both, and [test/importers.sh](test/importers.sh) checks that it still does. It also fails if another public function handles an action or a plan, since that could be a second way to escape.
-- That a cleaned path names the same file on a real system, and that `Workspace` stays in its folder. [test/real_folder.stet](test/real_folder.stet) tries some 37,000 short paths on a folder with links.
+- That a cleaned path names the same file on a real system, and that `Workspace` stays in its folder. [test/real_folder.stet](test/real_folder.stet) tries some 37,000 short paths on a folder with links, and checks each digest or reason against what the system does.
 - That `Workspace` hashes a file's whole contents, unaltered.
 - Which variable an error names, the reason in an `UnreadableInput`, which `DecodeError` is given, the text of explanations and errors, and the fake files.
 
 These are assumed:
 - Different encodings have different keys. That rests on SHA-256, from Stet's standard library, which marks it as experimental.
+- From a real folder, `..` leads back to the folder that holds it, and nothing is moved while `Workspace` follows a path.
 - A `Files` provider of your own gives true digests.
 - Stored bytes are the ones that you stored. `decode` checks their form, and can't tell if someone has replaced them with another description, such as one without its escapes. That one has a different digest.

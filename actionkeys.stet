@@ -15,4 +15,4 @@ import sha256
 import system
 
 part action, changes, decoding, description, encoding, files, key
-part proofs/environment, proofs/normal_form, proofs/paths, proofs/round_trip
+part proofs/climbing, proofs/environment, proofs/normal_form, proofs/paths, proofs/round_trip
