@@ -2,9 +2,6 @@
 
 ## Open questions
 - **Should a value that holds a NUL be refused?** Every value is accepted, as the owner asked, and each `name=value` entry sets only its own name. But a build tool that packs the entries into one block, with a NUL after each, has to refuse such a value itself, or the rest of it would be read as another variable.
-- **Is a file's executable bit an input?** SPEC.md names only a file's digest, so a key covers contents alone, and `chmod +x` doesn't change it.
-- **Should an escaped variable's value be in the key?** SPEC.md derives keys "from declared inputs only", so the name is and the value isn't. A local cache can then hand back a stale output after that value changes. To prevent that, declare the variable.
-- **Should the package notice an input that changes during a build?** It doesn't, even while `Workspace` is reading it, unless the file gets shorter. So the new contents' output can be stored under the old contents' key. A build tool can derive the key again after the run, and store the output only if it's the same.
 
 ## Rules that must always hold
 1. I'm never handed a stale output because something that I declared was left out of the key: changing a file's digest, an argument, a variable, the toolchain or an output path changes the canonical encoding.

@@ -48,7 +48,7 @@ var action = compile_hello()
 action.allow_undeclared("HOME", Env.get("HOME"))
 ```
 
-A name that `Action.new` would refuse fails here too, even if it isn't set. The value goes into `plan.environment`, and only the name goes into the key, in `key.description.escapes`. So even a local cache can give a stale output after that value changes. The key isn't shareable, and prints as `unsound-` and then its digest. The call is a marked opt-out, so a program can ban it with `nobody may use build/actionkeys.Action.allow_undeclared` in its limits, or along with every such call by `nobody may use other opt-outs`.
+A name that `Action.new` would refuse fails here too, even if it isn't set. The value goes into `plan.environment`, and only the name goes into the key, in `key.description.escapes`. The key isn't shareable, and prints as `unsound-` and then its digest. The call is a marked opt-out, so a program can ban it with `nobody may use build/actionkeys.Action.allow_undeclared` in its limits, or along with every such call by `nobody may use other opt-outs`.
 
 ## Testing your keys
 
@@ -68,14 +68,21 @@ test "an edit to hello.c changes the key" with actionkeys {
 }
 ```
 
+## Limits
+
+- A file's executable bit isn't in the key. A tool that needs it can work it into the digests of its own `Files` provider.
+- An escaped variable's value isn't in the key, so even a local cache can give a stale output after that value changes. To prevent that, declare the variable.
+- An input that changes during a build isn't noticed. Derive the key again after the run, and store the output only if it's the same.
+
 ## What's proved
 
-- The order of the inputs, variables and outputs makes no difference to an action, or to its key if the files have the same digests. Two actions are equal exactly when they declare the same things, and escape the same names with the same values.
+- The order of the inputs, variables and outputs makes no difference to an action, to the error if it's refused, or to its key if the files have the same digests. Two actions are equal exactly when they declare the same things, and escape the same names with the same values.
+- `Action.new` fails exactly when there's a bad name, a variable with two values or an output that doesn't end in a name. The error is for the first of those kinds, and gives the first culprit in byte order, as it was declared. `allow_undeclared` fails exactly when the name is bad or declared, and then changes nothing.
 - Cleaning a path drops only its empty and `.` parts. It keeps every other part in order, including each `..`, and whether the path is absolute. Two paths clean to the same text exactly when they agree in those.
 - A description has everything that was declared, with the digests that `Files` gave, and any change to a description changes its encoding.
-- Decoding an encoding gives back the same description. The decoder accepts no other bytes, always ends and never panics. What it accepts, some action could give: the lists are in order, the paths are clean, and no name is both declared and escaped.
+- Decoding an encoding gives back the same description. The decoder accepts no other bytes, always ends and never panics. What it accepts, some action could give: the lists are in order, the paths are clean, each output ends in a name, and no name is bad, or both declared and escaped.
 - Every key's digest is the SHA-256 of its own description's encoding, and it's shareable exactly when no variable was escaped. Its text has the whole digest, and begins with `unsound-` exactly when it isn't shareable.
-- A plan's environment has every declared variable, and each escaped one that's set, with the value that it was last given, even an empty one. It has nothing else, and no name twice. The declared ones come first, and each group is in order of name.
+- A plan's environment has every declared variable, and each escaped one that's set, with the value that it was last given, even an empty one. It has nothing else, and no name twice. Joined to its value with `=`, each name sets just that variable, so none is set twice. The declared ones come first, and each group is in order of name.
 - `Files` is asked only about the declared inputs. There's a key exactly when every answer is a digest, and then each input was asked for once, in order. Otherwise the asking stops at the input that the failure names.
 - Unless it refuses a path, `Workspace` makes one read, and gives a digest exactly when that read succeeds. A path with no `..` is read as it is. One with a `..` is read exactly when it's clean and relative, never climbs above the folder, and each step that was looked at is a real folder. What's read then leads to the same place as the path that was asked for, whatever links are on the way.
 - The change that's named really happened, and nothing before it changed. None is named only if the descriptions are the same, so one always is if the digests differ.
@@ -86,7 +93,7 @@ These are only tested:
 - That `allow_undeclared` is a marked call which a program can ban, and that a program can't change the fields of an action, a description, a key or a plan. The compiler enforces both, and [test/importers.sh](test/importers.sh) checks that it still does. It also fails if another public function handles an action or a plan, since that could be a second way to escape.
 - That a cleaned path names the same file on a real system, and that `Workspace` stays in its folder. [test/real_folder.stet](test/real_folder.stet) tries some 37,000 short paths on a folder with links, and checks each digest or reason against what the system does.
 - That `Workspace` hashes a file's whole contents, unaltered.
-- Which variable an error names, the reason in an `UnreadableInput`, which `DecodeError` is given, the text of explanations and errors, and the fake files.
+- Which variable an `AlreadyDeclared` names, the reason in an `UnreadableInput`, which `DecodeError` is given, the text of explanations and errors, and the fake files.
 
 These are assumed:
 - Different encodings have different keys. That rests on SHA-256, from Stet's standard library, which marks it as experimental.
