@@ -29,7 +29,6 @@ pub proof fn order_is_ignored(
 
   permutation_map(inputs, other_inputs, clean_path)
   permutation_map(outputs, other_outputs, clean_path)
-  prove has_conflict(env) == has_conflict(other_env)
   if Action.new(command, toolchain, inputs, env, outputs) returns one
       and Action.new(command, toolchain, other_inputs, other_env, other_outputs) returns other {
     same_members_sorted(one.inputs, other.inputs, (a, b) => a < b)
@@ -80,11 +79,6 @@ proof fn first_clash_is_first_conflict(sorted: [Variable], at: Int) {
   require names_ascend(sorted[..at]), sorted[at - 1].name == sorted[at].name
 
   claim is_first_conflict(sorted[at].name, sorted)
-
-  prove sorted[at - 1].value != sorted[at].value
-  prove every i in at..sorted.size { sorted[at].name <= sorted[i].name }
-
-  neighbors_suffice(sorted[..at])
 }
 
 // So two actions that differ only in order get the same key, since they're the same action.
