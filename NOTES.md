@@ -1,19 +1,20 @@
 # Notes
 
 ## Open questions
-- **Should a value that holds a NUL be refused?** Every value is accepted, as the owner asked, and each `name=value` entry sets only its own name. But a build tool that packs the entries into one block, with a NUL after each, has to refuse such a value itself, or the rest of it would be read as another variable.
+None.
 
 ## Rules that must always hold
-1. I'm never handed a stale output because something that I declared was left out of the key: changing a file's digest, an argument, a variable, the toolchain or an output path changes the canonical encoding.
-2. Listing my inputs or variables in another order never changes the key.
-3. A description that I stored decodes to the very same description.
+1. I'm never handed a stale output because something that I declared was left out of the key: changing a file's digest, a declared folder, an argument, a variable, the toolchain or an output path changes the canonical encoding.
+2. Listing my inputs, folders or variables in another order never changes the key or the error, and nor does the order in which a folder's entries arrive.
+3. A description that I stored decodes to the very same description, and each description has just one encoding.
 4. A key that was derived with an escaped variable is never marked as shareable.
 5. An action is given no variable that I didn't declare, unless it's on the visible escape list, and only the marked call puts one there.
-6. Only the files that I declared are read, and if one can't be read, I get no key.
+6. Nothing is listed or read but the files and folders that I declared, and what's below those folders. No other file affects the key. If any of them can't be listed or read, I get no key.
 7. When two keys differ, I'm told the first field that changed, and never one that didn't.
 8. However the names and values in a plan's environment are joined with `=`, no variable is set twice.
 9. `decode` accepts just the descriptions that some action could give.
 10. The digest that `Workspace` gives is that of the file that the system would open at the declared path, and never of one outside its folder.
+11. Adding, removing, renaming or editing any file below a declared folder changes the canonical encoding, or leaves me with no key.
 
 ## Other rules that a user would notice
 - Paths and names are compared byte by byte, so case and Unicode form matter. Only `/` separates the parts of a path.
@@ -21,7 +22,10 @@
 - `Workspace` follows a path from the left, and the first fault gives the reason. So `nope/../../a.c` is `missing`, and `../nope/../a.c` is `invalid`.
 - `Workspace` only looks at what kind of thing a `..` steps back out of, so it needs no permission to search that folder. With `grants.readable_files`, the folder has to be listed, or the reason is `denied`.
 - If `Workspace` is asked directly, and not through `derive`, it refuses a path that isn't clean as `invalid`.
-- An input is one file. To depend on a folder, declare each file in it.
+- An input is one file, and a folder that's declared as one fails with `is_folder`. An empty folder path cleans to `.`, the whole workspace.
+- A file that's reached under two names, through a link or a `..`, is two inputs.
+- `derive` lists every folder before it reads any file, so a folder that can't be listed is reported first. It takes the declared folders in byte order, and finishes each, with its subfolders in byte order, before the next. It lists each once.
+- Below a folder, a link that leads out of the workspace is `denied`, even if it then leads back in, and a loop is `invalid`.
 - An output is judged by its spelling alone. One that names a folder is accepted, even `../project` from inside `project`.
 - Of several bad outputs, the error gives the first in byte order as they were declared, and not as they're cleaned.
 - A variable that's empty differs from one that isn't declared.

@@ -73,6 +73,7 @@ test "an edit to hello.c changes the key" with actionkeys {
 - A file's executable bit isn't in the key. A tool that needs it can work it into the digests of its own `Files` provider.
 - An escaped variable's value isn't in the key, so even a local cache can give a stale output after that value changes. To prevent that, declare the variable.
 - An input that changes during a build isn't noticed. Derive the key again after the run, and store the output only if it's the same.
+- A variable's value may hold a NUL. A tool that packs the `name=value` entries into one block, with a NUL after each, has to refuse such a value itself, or the rest of it would be read as another variable.
 
 ## What's proved
 
