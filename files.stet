@@ -15,13 +15,17 @@ pub Digest is Shown {
   fn text(self) -> Text { codec.hex(@bytes) }
 }
 
-// Gives the digest of a declared input. It can't list folders or return a file's contents, and a
-// build tool that already knows its digests can answer without reading anything.
+// One name in a folder. A link counts as what it leads to, and all but a folder counts as a file.
+pub data Entry { name: Text, is_folder: Bool }
+
+// Gives the digest of an input, and the entries of a folder in any order. It can't return a file's
+// contents, and a build tool that already knows its files can answer without reading anything.
 //
-// The operation doesn't say `reads path`, since only a fully trusted package may call one that
-// does. Nor is it `readonly`, which would stop a provider from remembering what it has hashed.
+// The operations don't say `reads path`, since only a fully trusted package may call one that
+// does. Nor are they `readonly`, which would stop a provider from remembering what it has hashed.
 pub port Files {
   digest(path: Str) within forever -> found(Digest) | failed(system.FsError)
+  list(path: Str) within forever -> found(List<Entry>) | failed(system.FsError)
 }
 
 // Reads the files below one folder, a piece at a time, so their size doesn't matter. It refuses an
@@ -49,7 +53,23 @@ pub Workspace is Files {
     @root.read_with(name, piece => hash.add(piece)) catch e { return :failed(e.reason) }
     :found(Digest { bytes: hash.digest() })
   }
+
+  fn list(self, path: Str) -> Files.list uses files.read {
+    folder = @resolve(path) catch reason { return :failed(reason) }
+
+    // `root.list` would leave out a name that it can't look up.
+    names = @root.list_names(folder) catch e { return :failed(e.reason) }
+    :found(names.map(name => Entry { name, is_folder: @is_folder(path_in(folder, name)) }))
+  }
 }
+
+// What can't be looked up counts as a file, so that reading it gives the reason.
+fn Workspace.is_folder(self, path: Str) -> Bool {
+  stat = (@root.stat(path) catch _ { none }) else return false
+  stat.kind is :folder
+}
+
+fn path_in(folder: Str, name: Str) -> Text { clean_path("{folder}/{name}") }
 
 // Returns a path to the same place that has no "..", since `root` accepts none.
 fn Workspace.resolve(self, path: Str) -> Text fails system.FsError {

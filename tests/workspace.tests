@@ -1,4 +1,4 @@
-import actionkeys { Action, Digest, Files, UnreadableInput, Workspace }
+import actionkeys { Action, Digest, Entry, Files, UnreadableInput, Workspace }
 import file_details
 import grants
 import system { FakeDisk }
@@ -70,4 +70,18 @@ test "a failing disk never gives the digest of part of a file" {
     digest = digest_of("large.bin") catch UnreadableInput(_) { return }
     expect digest == Digest.of(large)
   })
+}
+
+test "a folder's entries say which are folders" {
+  expect Files.list(each(".", "src/..")) == :found([
+    Entry { name: "empty.h", is_folder: false },
+    Entry { name: "large.bin", is_folder: false },
+    Entry { name: "src", is_folder: true },
+  ])
+}
+
+test "only a folder in the workspace can be listed" {
+  expect Files.list("nope") == :failed(:missing)
+  expect Files.list("src/a.c") == :failed(:not_folder)
+  expect Files.list(each("..", "../project", "/here/project")) == :failed(:invalid)
 }

@@ -1,0 +1,57 @@
+// The folders that the shipped fakes serve.
+import actionkeys { Files }
+
+with actionkeys
+
+// A folder's names, with a slash after each subfolder, or else the reason that it has none.
+fn listing(path: Str) -> Text {
+  match Files.list(path) {
+    :found(entries) => entries
+      .map(entry => if entry.is_folder { "{entry.name}/" } else { entry.name })
+      .sorted()
+      .join(" ")
+    :failed(reason) => "({reason.name})"
+    else => panic("the fake always answers")
+  }
+}
+
+test "a fake folder exists if a file is below it, or if the test made it" {
+  expect listing(".") == "" and listing("inc") == "(missing)"
+  for path in ["inc/a.h", "inc/sub/b.h", "inc/sub/c.h", "inc2/c.h"] { Files.write(path, "") }
+  Files.make_folder("./gen//deep/")
+  expect listing(".") == "gen/ inc/ inc2/" and listing("inc") == "a.h sub/"
+  expect listing("gen") == "deep/" and listing("gen/deep") == ""
+  expect listing("in") == "(missing)" and listing("inc/a.h") == "(not_folder)"
+  expect Files.paths_listed == [".", "inc", ".", "inc", "gen", "gen/deep", "in", "inc/a.h"]
+  expect Files.paths_read == []
+}
+
+test "a removed file isn't listed, and an unreadable one is" {
+  for path in ["inc/a.h", "inc/b.h", "inc/sub/c.h"] { Files.write(path, "") }
+  Files.make_unreadable("inc/a.h", :missing)
+  Files.make_unreadable("inc/b.h", :denied)
+  Files.make_unreadable("inc/sub/c.h", :missing)
+  expect listing("inc") == "b.h" and listing("inc/sub") == "(missing)"
+}
+
+test "a fake folder is unreadable until it's made again" {
+  if each(false, true) { Files.write("inc/sub/b.h", "") } else { Files.make_folder("inc/sub") }
+  before = listing("inc/sub")
+  Files.make_unreadable("inc/sub/", :denied)
+  expect listing("inc") == "sub/" and listing("inc/sub") == "(denied)"
+  Files.make_folder("inc/sub")
+  expect listing("inc/sub") == before
+}
+
+test "removing a fake folder removes what's below it, and nothing else" {
+  for path in ["inc/a.h", "inc/sub/b.h", "inc2/c.h"] { Files.write(path, "") }
+  Files.make_unreadable("inc", :missing)
+  expect listing(".") == "inc2/" and listing("inc") == "(missing)"
+  expect Files.digest("inc/sub/b.h") == :failed(:missing)
+}
+
+test "an absolute path or a .. doesn't put a fake file below a folder" {
+  for path in ["/usr/a.h", "../b.h", "src/../c.h", "src/m.c", "/", "."] { Files.write(path, "") }
+  expect listing(".") == "src/" and listing("src") == "m.c"
+  expect listing("/") == "usr/" and listing("..") == "b.h" and listing("src/..") == "c.h"
+}
