@@ -8,6 +8,7 @@ pub type Edit = added | removed | changed
 // and explanations get logged. An argument's position counts from 0, which is the program.
 pub type Change =
   | argument(Size, Edit)
+  | folder(Text, Edit)
   | input(Text, Edit)
   | variable(Text, Edit)
   | toolchain
@@ -18,6 +19,7 @@ pub Change is Shown {
   fn text(self) -> LogLine {
     match self {
       :argument(position, how) => "argument {position} was {how}"
+      :folder(path, how) => "the folder {path} was {how}"
       :input(path, how) => "the input {path} was {how}"
       :variable(name, how) => "the variable {name} was {how}"
       :toolchain => "the toolchain was changed"
@@ -37,6 +39,10 @@ pub fn ActionKey.first_change_since(self, earlier: ActionKey) -> Change? {
   was = earlier.description
   now = @description
   if first_argument_edit(was.command, now.command) is some((at, how)) { return :argument(at, how) }
+  if first_edit(was.folders, now.folders, path => path[..]) is some((path, how)) {
+    return :folder(path, how)
+  }
+
   if first_edit(was.inputs, now.inputs, input => input.path[..]) is some((path, how)) {
     return :input(path, how)
   }
@@ -92,13 +98,16 @@ fn first_edit<T: Equal>(was: [T], now: [T], name_of: pure fn(T) -> Str) -> (Text
 // Whether a change really happened, and everything before it stayed the same.
 spec fn is_first_change(change: Change, was: Description, now: Description) -> Bool {
   same_through_command = was.command == now.command
-  same_through_inputs = same_through_command and was.inputs == now.inputs
+  same_through_folders = same_through_command and was.folders == now.folders
+  same_through_inputs = same_through_folders and was.inputs == now.inputs
   same_through_env = same_through_inputs and was.env == now.env
   same_through_toolchain = same_through_env and was.toolchain == now.toolchain
   same_through_outputs = same_through_toolchain and was.outputs == now.outputs
   match change {
     :argument(at, how) => is_first_argument_edit(at, how, was.command, now.command)
-    :input(path, how) => same_through_command
+    :folder(path, how) => same_through_command
+      and is_first_edit(path, how, was.folders, now.folders, folder => folder[..])
+    :input(path, how) => same_through_folders
       and is_first_edit(path, how, was.inputs, now.inputs, input => input.path[..])
     :variable(name, how) => same_through_inputs
       and is_first_edit(name, how, was.env, now.env, variable => variable.name[..])

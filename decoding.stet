@@ -30,7 +30,8 @@ pub fn Description.decode(bytes: [u8]) -> Description fails DecodeError {
     if bytes == encoding_of(original) { succeeds and result == original }
   }
 
-  var from = cursor.new(bytes.strip_prefix(header) else fail DecodeError.unknown_format)
+  var from = cursor.new(bytes)
+  folders = read_start(edit from)
   command = read_texts(edit from)
   inputs = read_inputs(edit from)
   env = read_variables(edit from)
@@ -38,7 +39,8 @@ pub fn Description.decode(bytes: [u8]) -> Description fails DecodeError {
   outputs = read_texts(edit from)
   escapes = read_texts(edit from)
   if not from.is_at_end() { fail DecodeError.trailing_bytes }
-  if not is_in_order(inputs, env, outputs, escapes) { fail DecodeError.out_of_order }
+  if not is_in_order(folders, inputs, env, outputs, escapes) { fail DecodeError.out_of_order }
+  if not folders.all(path => looks_clean(path)) { fail DecodeError.unclean_path }
   if not (inputs.all(input => looks_clean(input.path)) and outputs.all(path => looks_clean(path))) {
     fail DecodeError.unclean_path
   }
@@ -49,17 +51,25 @@ pub fn Description.decode(bytes: [u8]) -> Description fails DecodeError {
   }
 
   if not outputs.all(is_valid_output) { fail DecodeError.invalid_output }
-  Description { command, inputs, env, toolchain, outputs, escapes }
+  Description { command, folders, inputs, env, toolchain, outputs, escapes }
 }
 
-fn is_in_order(inputs: [Input], env: [Variable], outputs: [Text], escapes: [Text]) -> Bool {
+fn is_in_order(
+  folders: [Text],
+  inputs: [Input],
+  env: [Variable],
+  outputs: [Text],
+  escapes: [Text],
+) -> Bool {
   claim result
-    == (paths_ascend(inputs)
+    == (is_ascending(folders)
+      and paths_ascend(inputs)
       and names_ascend(env)
       and is_ascending(outputs)
       and is_ascending(escapes))
 
-  (every i in 1..inputs.size { inputs[i - 1].path < inputs[i].path })
+  (every i in 1..folders.size { folders[i - 1] < folders[i] })
+    and (every i in 1..inputs.size { inputs[i - 1].path < inputs[i].path })
     and (every i in 1..env.size { env[i - 1].name < env[i].name })
     and (every i in 1..outputs.size { outputs[i - 1] < outputs[i] })
     and (every i in 1..escapes.size { escapes[i - 1] < escapes[i] })
@@ -85,6 +95,27 @@ fn is_declared(name: Str, env: [Variable]) -> Bool {
 
 fn read_bytes(edit from: Cursor, size: Int) -> [u8] {
   from.bytes(size) catch _ { fail DecodeError.truncated }
+}
+
+// Reads the header, and returns the folders that come with it.
+fn read_start(edit from: Cursor) -> List<Text> {
+  claim if succeeds { old from.rest == encoded_start(result) + from.rest }
+  claim every original: List<Text> {
+    if (old from.rest).starts_with(encoded_start(original)) { succeeds and result == original }
+  }
+
+  if from.rest.starts_with(header) {
+    _ = read_bytes(edit from, header.size)
+    return []
+  }
+
+  if not from.rest.starts_with(folders_header) { fail DecodeError.unknown_format }
+  _ = read_bytes(edit from, folders_header.size)
+  folders = read_texts(edit from)
+
+  // This would be a second encoding of a description that has no folders.
+  if folders.is_empty() { fail DecodeError.unknown_format }
+  folders
 }
 
 // Nothing is allocated for a size, so a false one only makes the input run out.

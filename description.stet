@@ -6,12 +6,14 @@ pub data Input { path: Text, digest: Digest }
 
 pub type Description {
   pub readonly command: List<Text>,
+  pub readonly folders: List<Text>,
   pub readonly inputs: List<Input>,
   pub readonly env: List<Variable>,
   pub readonly toolchain: Text,
   pub readonly outputs: List<Text>,
   pub readonly escapes: List<Text>,
 }
+  claim is_ascending(@folders) and @folders.all(path => is_clean(path))
   claim paths_ascend(@inputs) and names_ascend(@env)
   claim is_ascending(@outputs) and is_ascending(@escapes)
   claim @inputs.all(input => is_clean(input.path)) and @outputs.all(path => is_clean(path))
@@ -36,6 +38,7 @@ fn describe(action: Action) -> Description {
   for path in action.inputs { inputs.push(Input { path, digest: read_digest(path) }) }
   Description {
     command: action.command,
+    folders: [],
     inputs,
     env: action.env,
     toolchain: action.toolchain,

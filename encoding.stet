@@ -2,20 +2,28 @@
 //
 // It's a header, and then each field in order. A text or a list begins with its size, as eight
 // big-endian bytes, so that no byte of one value can pass for part of the next.
+//
+// A description with folders has a header of its own, which the folders follow. One without them
+// has no trace of that field, so it keeps the key that it had before there were folders.
 
 part of actionkeys
 
 // Any change to the encoding needs a new version here, so that old keys can't match new ones.
 const header = "actionkeys 1\n"
+const folders_header = "actionkeys 1 with folders\n"
 
 pub spec fn encoding_of(description: Description) -> [u8] {
-  header.bytes
+  encoded_start(description.folders)
     + encoded_texts(description.command)
     + encoded_inputs(description.inputs)
     + encoded_variables(description.env)
     + encoded_text(description.toolchain)
     + encoded_texts(description.outputs)
     + encoded_texts(description.escapes)
+}
+
+spec fn encoded_start(folders: [Text]) -> [u8] {
+  if folders.size == 0 { header.bytes } else { folders_header.bytes + encoded_texts(folders) }
 }
 
 spec fn encoded_text(text: Str) -> [u8] { big_endian_bytes(text.size, 8) + text.bytes }
@@ -42,7 +50,8 @@ spec fn encoded_variables(variables: [Variable]) -> [u8] {
 pub fn Description.encode(self) -> List<u8> {
   claim result == encoding_of(self)
 
-  var out = copy header.bytes
+  var out = List<u8>()
+  put_start(edit out, @folders)
   put_texts(edit out, @command)
   put_inputs(edit out, @inputs)
   put_variables(edit out, @env)
@@ -50,6 +59,17 @@ pub fn Description.encode(self) -> List<u8> {
   put_texts(edit out, @outputs)
   put_texts(edit out, @escapes)
   out
+}
+
+fn put_start(edit out: List<u8>, folders: [Text]) {
+  claim out == old out + encoded_start(folders)
+
+  if folders.is_empty() {
+    out.extend(header)
+  } else {
+    out.extend(folders_header)
+    put_texts(edit out, folders)
+  }
 }
 
 fn put_text(edit out: List<u8>, text: Str) {

@@ -96,8 +96,10 @@ fn forged(
   env: [Text] = [],
   outputs: [Text] = [],
   escapes: [Text] = [],
+  folders: [Text] = [],
 ) -> List<u8> {
-  var out = copy header.bytes
+  var out = List<u8>()
+  put_start(edit out, folders)
   put_texts(edit out, ["cc"])
   put_inputs(edit out, inputs.map(path => Input { path, digest: Digest.of("") }))
   put_variables(edit out, env.map(name => Variable { name, value: "" }))
@@ -111,6 +113,7 @@ test "a path that no action could have is refused" {
   path: Text = each("./a//b", "", "./a", "a//b", "a/", "a/.", "//", "//a", "/.", "./")
   expect Description.decode(forged(inputs: [path, "z"])) fails :unclean_path
   expect Description.decode(forged(outputs: [path, "z"])) fails :unclean_path
+  expect Description.decode(forged(folders: [path, "z"])) fails :unclean_path
 }
 
 test "a path that's odd but clean is accepted" {
@@ -148,4 +151,41 @@ test "an encoding stops decoding once a name or an output in it is made bad" {
   expect Description.decode(
     bytes.replace(concat([size(1), "y"]), concat([size(1), "."]))
   ) fails :invalid_output
+}
+
+test "the format with folders, worked by hand" {
+  bytes = concat([
+    "actionkeys 1 with folders\n",
+    concat([size(2), size(1), ".", size(3), "inc"]),
+    concat([size(1), size(2), "cc"]),
+    concat([size(1), size(5), "inc/a", sha256.sha256("abc")]),
+    concat([size(0), size(3), "gcc", size(0), size(0)]),
+  ])
+
+  description = Description.decode(bytes)
+  expect description.folders == [".", "inc"] and description.command == ["cc"]
+  expect description.encode() == bytes
+  for end in 0..folders_header.size {
+    expect Description.decode(bytes[..end]) fails :unknown_format
+  }
+
+  for end in folders_header.size..bytes.size {
+    expect Description.decode(bytes[..end]) fails :truncated
+  }
+}
+
+test "folders that are out of order or repeated are refused" {
+  expect Description.decode(forged(folders: ["b", each("a", "b")])) fails :out_of_order
+}
+
+test "a description with no folders has no second encoding" {
+  bytes = concat([folders_header, size(0), forged()[header.size..]])
+  expect Description.decode(bytes) fails :unknown_format
+}
+
+test "stored descriptions with and without folders can be compared" {
+  without = Description.decode(forged(inputs: ["a.c"])).key()
+  with_folders = Description.decode(forged(folders: ["inc", "lib"])).key()
+  expect with_folders.first_change_since(without) == :folder("inc", :added)
+  expect without.first_change_since(with_folders) == :folder("inc", :removed)
 }

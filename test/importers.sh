@@ -82,7 +82,7 @@ stet doc build/actionkeys --quiet | sed -n 's/^[| ]*pub /pub /p' | grep -Ew 'Act
 for field in \
   ActionKey.digest ActionKey.description \
   Plan.key Plan.environment \
-  Description.command Description.inputs Description.env \
+  Description.command Description.folders Description.inputs Description.env \
   Description.toolchain Description.outputs Description.escapes \
   Action.command Action.inputs Action.env Action.toolchain Action.outputs Action.escapes
 do
