@@ -10,6 +10,7 @@ pub Variable is Ordered
 // environment that the action sees depends on the order of its declarations.
 pub type Action {
   pub readonly command: List<Text>,
+  pub readonly folders: List<Text>,
   pub readonly inputs: List<Text>,
   pub readonly env: List<Variable>,
   pub readonly toolchain: Text,
@@ -21,6 +22,7 @@ pub type Action {
   // Those of them that are set, with values that never go into a description.
   escaped_env: List<Variable> = [],
 }
+  claim is_ascending(@folders) and @folders.all(path => is_clean(path))
   claim is_ascending(@inputs) and names_ascend(@env)
   claim is_ascending(@outputs) and is_ascending(@escapes)
   claim @inputs.all(path => is_clean(path)) and @outputs.all(path => is_clean(path))
@@ -58,13 +60,15 @@ pub InvalidOutput is Shown {
 }
 
 // Declares an action. `toolchain` is any text that changes whenever the tools do, such as a
-// version and a digest. The paths in `inputs` and `outputs` are separated by slashes.
+// version and a digest. Paths are separated by slashes. Every file below one of `folders` is an
+// input too.
 pub fn Action.new(
   command: [Text],
   toolchain: Str,
   inputs: [Text] = [],
   env: [Variable] = [],
   outputs: [Text] = [],
+  folders: [Text] = [],
 ) -> Action fails InvalidName | ConflictingValues | InvalidOutput {
   // A bad name comes first, then a variable with two values, then a bad output.
   claim (fails InvalidName) == not has_valid_names(env)
@@ -91,6 +95,7 @@ pub fn Action.new(
 
   claim if succeeds { result.command == command and result.toolchain == toolchain }
   claim if succeeds { have_same_items(result.env, env) }
+  claim if succeeds { have_same_items(result.folders, folders.map(clean_path)) }
   claim if succeeds { have_same_items(result.inputs, inputs.map(clean_path)) }
   claim if succeeds { have_same_items(result.outputs, outputs.map(clean_path)) }
   claim if succeeds { result.escapes.is_empty() }
@@ -104,6 +109,7 @@ pub fn Action.new(
 
   Action {
     command,
+    folders: sorted_set(folders.map(clean_path)),
     inputs: sorted_set(inputs.map(clean_path)),
     env: variables,
     toolchain,
@@ -145,7 +151,7 @@ pub restricted fn Action.allow_undeclared(edit self, name: Str, value: Str?)
   }
 
   claim @command == old @command and @inputs == old @inputs and @env == old @env
-  claim @toolchain == old @toolchain and @outputs == old @outputs
+  claim @toolchain == old @toolchain and @outputs == old @outputs and @folders == old @folders
 
   if not is_valid_name(name) { fail InvalidName { name } }
   if @env.any(variable => variable.name == name) { fail AlreadyDeclared { name } }

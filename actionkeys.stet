@@ -14,5 +14,5 @@ import grants
 import sha256
 import system
 
-part action, changes, decoding, description, encoding, files, key
+part action, changes, decoding, description, encoding, files, folders, key
 part proofs/climbing, proofs/environment, proofs/normal_form, proofs/paths, proofs/round_trip

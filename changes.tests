@@ -3,6 +3,7 @@ with actionkeys
 // An action in which each field can be varied. An input or a variable is a name and its contents.
 data Build {
   command: List<Text> = ["cc", "-O2"],
+  folders: List<Text> = [],
   inputs: List<(Text, Text)> = [("a.c", "1"), ("c.c", "3")],
   env: List<(Text, Text)> = [("LANG", "C"), ("TOKEN", "hunter2")],
   toolchain: Text = "gcc 13",
@@ -12,9 +13,10 @@ data Build {
 
 fn Build.key(self) -> ActionKey {
   for (path, contents) in @inputs { Files.write(path, contents) }
+  for path in @folders { Files.make_folder(path) }
   paths = @inputs.map(((path, _)) => path)
   env = @env.map(((name, value)) => Variable { name, value })
-  var action = Action.new(@command, @toolchain, paths, env, @outputs)
+  var action = Action.new(@command, @toolchain, paths, env, @outputs, @folders)
   for name in @escapes { action.allow_undeclared(name, none) }
   derive(action).key
 }
@@ -63,6 +65,8 @@ test "of several changes, the one in the earliest field is named" {
   expect explained(build) == "the variable TZ was added"
   build.inputs = [("c.c", "4"), ("a.c", "2")]
   expect explained(build) == "the input a.c was changed"
+  build.folders = ["lib", "inc"]
+  expect explained(build) == "the folder inc was added"
   build.command[0] = "c++"
   expect explained(build) == "argument 0 was changed"
 }

@@ -21,7 +21,7 @@ pub type Description {
   claim has_valid_names(@env) and @escapes.all(name => is_name(name))
   claim @outputs.all(path => ends_in_name(path))
 
-// Asks for the digest of each declared input, and stops at the first that can't be read.
+// Lists the folders, and then asks for the digest of each input. It stops at the first failure.
 fn describe(action: Action) -> Description {
   claim before Files.digest(path) { action.inputs.has(path) }
   claim fails == any Files.digest(_) returned answer { answer is not :found(_) }
@@ -35,10 +35,13 @@ fn describe(action: Action) -> Description {
   }
 
   var inputs = List<Input>()
-  for path in action.inputs { inputs.push(Input { path, digest: read_digest(path) }) }
+  for path in sorted_set(action.inputs + files_below(action.folders)) {
+    inputs.push(Input { path, digest: read_digest(path) })
+  }
+
   Description {
     command: action.command,
-    folders: [],
+    folders: action.folders,
     inputs,
     env: action.env,
     toolchain: action.toolchain,

@@ -69,8 +69,6 @@ fn Workspace.is_folder(self, path: Str) -> Bool {
   stat.kind is :folder
 }
 
-fn path_in(folder: Str, name: Str) -> Text { clean_path("{folder}/{name}") }
-
 // Returns a path to the same place that has no "..", since `root` accepts none.
 fn Workspace.resolve(self, path: Str) -> Text fails system.FsError {
   claim if not path.parts('/').has("..") {
@@ -125,7 +123,8 @@ fn Workspace.check_real_folder(self, path: Str) fails system.FsError {
   if stat.kind is not :folder { fail :not_folder }
 }
 
-// A declared input has no digest, so there's no key.
+// An input has no digest, or a folder has no listing, so there's no key. The path may be one that
+// was found below a declared folder.
 pub data UnreadableInput { path: Text, reason: system.FsError }
 
 pub UnreadableInput is Shown {

@@ -45,7 +45,7 @@ pub type Plan { pub readonly key: ActionKey, pub readonly environment: List<Vari
   // With a name there twice, the action could see the value that its key doesn't have.
   claim @environment.all_distinct(variable => variable.name)
 
-// Reads an action's declared inputs, and derives its key.
+// Reads an action's declared inputs and all that's below its folders, and derives its key.
 pub fn derive(action: Action) -> Plan fails UnreadableInput uses Files {
   claim before Files.digest(path) { action.inputs.has(path) }
 

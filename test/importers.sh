@@ -84,7 +84,8 @@ for field in \
   Plan.key Plan.environment \
   Description.command Description.folders Description.inputs Description.env \
   Description.toolchain Description.outputs Description.escapes \
-  Action.command Action.inputs Action.env Action.toolchain Action.outputs Action.escapes
+  Action.command Action.folders Action.inputs Action.env \
+  Action.toolchain Action.outputs Action.escapes
 do
   type=actionkeys.${field%.*}
   name=${field#*.}

@@ -1,0 +1,120 @@
+// Input folders, as Workspace finds them on a disk.
+import actionkeys { Action, ActionKey, Description, Digest, Files, UnreadableInput, Workspace }
+import grants
+import io
+import system { FakeDisk }
+
+fn sample_disk() -> FakeDisk {
+  var disk = FakeDisk.new()
+  disk.write_file("project/src/m.c", "main")
+  disk.write_file("project/include/a.h", "a")
+  disk.write_file("project/include/sys/b.h", "b")
+  disk.write_file("project/include/.hidden", "h")
+  disk.write_file("project/include-x/c.h", "c")
+  disk.write_file("project/third/config.h", "one")
+  disk.write_file("outside/secret.h", "hunter2")
+  disk.folders["project/gen"] = true
+  disk
+}
+
+with Fs, Disk, FileInfo, FileControl = sample_disk()
+with Files = Workspace.new(grants.readable("project"))
+
+const usual_folders: List<Text> = ["third", "./include/", "include"]
+
+const usual_inputs: List<Text> = [
+  "include/.hidden", "include/a.h", "include/sys/b.h", "src/m.c", "third/config.h",
+]
+
+fn key_for(folders: [Text] = usual_folders, inputs: [Text] = ["src/m.c"]) -> ActionKey {
+  actionkeys.derive(Action.new(["cc"], "gcc", inputs, outputs: ["m.o"], folders: folders)).key
+}
+
+fn paths_in(key: ActionKey) -> List<Text> { key.description.inputs.map(input => input.path) }
+
+fn explained(later: ActionKey, earlier: ActionKey) -> Text {
+  change = later.first_change_since(earlier) else return "nothing"
+  "{change}"
+}
+
+test "a description has the declared folders, and every file below them" {
+  key = key_for()
+  expect key.description.folders == ["include", "third"] and paths_in(key) == usual_inputs
+  expect key.description.inputs.map(input => input.digest)
+    == ["h", "a", "b", "main", "one"].map(contents => Digest.of(contents))
+  expect key.is_shareable()
+  expect Description.decode(key.description.encode()) == key.description
+
+  var folders = usual_folders
+  folders.swap(0, each(0..3))
+  folders.swap(1, each(1..3))
+  expect key_for(folders) == key
+}
+
+test "a header that shadows another changes the key, until it's deleted" {
+  first = key_for()
+  Disk.write_file("project/include/config.h", "")
+  expect explained(key_for(), first) == "the input include/config.h was added"
+  expect key_for().digest != first.digest
+  io.remove("project/include/config.h")
+  expect key_for() == first
+}
+
+test "editing or renaming a file in a folder is a change to that input" {
+  first = key_for()
+  Disk.write_file("project/include/sys/b.h", "edited")
+  expect explained(key_for(), first) == "the input include/sys/b.h was changed"
+  Disk.write_file("project/include/sys/b.h", "b")
+  io.rename("project/include/a.h", "project/include/z.h")
+  expect explained(key_for(), first) == "the input include/a.h was removed"
+}
+
+test "neither a file outside the folders nor an empty subfolder changes the key" {
+  first = key_for()
+  Disk.write_file("project/include-x/c.h", "edited")
+  io.make_folders("project/include/new")
+  expect key_for() == first
+}
+
+test "a file that's declared too is still one input" {
+  expect key_for(inputs: ["src/m.c", "include/a.h"]) == key_for()
+}
+
+test "a nested folder adds no input, and each is read once" {
+  nested = key_for(usual_folders + ["include/sys"])
+  expect paths_in(nested) == usual_inputs
+  expect Files.digest.calls.map(call => call.args.path) == usual_inputs
+  expect explained(nested, key_for()) == "the folder include/sys was added"
+}
+
+test "a folder that comes or goes is named before its files, even if it's empty" {
+  expect explained(key_for(usual_folders + ["gen"]), key_for()) == "the folder gen was added"
+  expect explained(key_for(["include"]), key_for()) == "the folder third was removed"
+}
+
+test "a found file's path is the folder's and then its own, in byte order" {
+  expect paths_in(key_for(["."], [])) == ["include-x/c.h"] + usual_inputs
+  expect paths_in(key_for(["src/../third"], [])) == ["src/../third/config.h"]
+}
+
+test "only a folder in the workspace can be declared" {
+  expect key_for(["nope"]) fails UnreadableInput { path: "nope", reason: :missing }
+  expect key_for(["src/m.c"]) fails UnreadableInput { path: "src/m.c", reason: :not_folder }
+  path: Text = each("/usr/include", "../project")
+  expect key_for([path]) fails UnreadableInput(e) and e.path == path and e.reason == :invalid
+}
+
+test "an action with no folders keeps its key, and can be compared with one that has some" {
+  without = key_for([])
+  expect "{without}" == "f53698902f8faae95a46333bad9239b99edac85e474bf3ef587ccddbde7c587d"
+  stored = Description.decode(without.description.encode()).key()
+  expect explained(key_for(), stored) == "the folder include was added"
+}
+
+test "a failing disk never gives the key of part of a folder" {
+  expected = key_for()
+  simulate(() => {
+    key = key_for() catch UnreadableInput(_) { return }
+    expect key == expected
+  })
+}
