@@ -63,10 +63,14 @@ pub Workspace is Files {
   }
 }
 
-// What can't be looked up counts as a file, so that reading it gives the reason.
+// What can't be looked up or followed counts as a file, so that reading it gives the reason.
 fn Workspace.is_folder(self, path: Str) -> Bool {
   stat = (@root.stat(path) catch _ { none }) else return false
-  stat.kind is :folder
+  if stat.kind is not :link { return stat.kind is :folder }
+
+  // `stat` doesn't follow a link. A read of no bytes does, and costs far less than a listing.
+  _ = @root.read_bytes_at(path, 0, 0) catch e { return e.reason is :is_folder }
+  false
 }
 
 // Returns a path to the same place that has no "..", since `root` accepts none.

@@ -1,5 +1,6 @@
 // Input folders, as Workspace finds them on a disk.
 import actionkeys { Action, ActionKey, Description, Digest, Files, UnreadableInput, Workspace }
+import file_details
 import grants
 import io
 import system { FakeDisk }
@@ -112,9 +113,49 @@ test "an action with no folders keeps its key, and can be compared with one that
 }
 
 test "a failing disk never gives the key of part of a folder" {
+  file_details.make_symlink("../third", "project/include/t")
   expected = key_for()
   simulate(() => {
     key = key_for() catch UnreadableInput(_) { return }
     expect key == expected
   })
+}
+
+test "a link counts as the file or folder that it leads to, under its own name" {
+  file_details.make_symlink("a.h", "project/include/l.h")
+  file_details.make_symlink("../third", "project/include/t")
+  found = key_for().description.inputs.filter(input => not usual_inputs.has(input.path))
+  expect paths_in(key_for()).size == 7
+  expect found.map(input => (input.path, input.digest))
+    == [("include/l.h", Digest.of("a")), ("include/t/config.h", Digest.of("one"))]
+}
+
+test "a declared folder may be a link, but its path can't step back out of one" {
+  file_details.make_symlink("include/sys", "project/in")
+  expect paths_in(key_for(["in"], [])) == ["in/b.h"]
+  expect key_for(["in/.."]) fails UnreadableInput { path: "in/..", reason: :invalid }
+}
+
+test "a link that leads nowhere or out of the workspace isn't skipped" {
+  (target, reason): (Path, system.FsError) = each(
+    ("nothing", :missing),
+    ("a.h/b.h", :not_folder),
+    ("x", :invalid),
+    ("../../outside", :denied),
+    ("../../outside/secret.h", :denied),
+  )
+
+  file_details.make_symlink(target, "project/include/x")
+  expect key_for() fails UnreadableInput(e) and e.path == "include/x" and e.reason == reason
+}
+
+test "a pipe isn't skipped or waited for" {
+  file_details.make_pipe("project/include/x", 0o644)
+  expect key_for() fails UnreadableInput { path: "include/x", reason: :not_file }
+}
+
+test "an entry that can't be looked up isn't skipped" {
+  path: Text = each("include/a.h", "include/sys")
+  Disk.denied = ["project/{path}"]
+  expect key_for() fails UnreadableInput(e) and e.path == path and e.reason == :denied
 }
