@@ -56,6 +56,7 @@ pub Workspace is Files {
 
   fn list(self, path: Str) -> Files.list uses files.read {
     folder = @resolve(path) catch reason { return :failed(reason) }
+    if @closes_loop(folder) { return :failed(:invalid) }
 
     // `root.list` would leave out a name that it can't look up.
     names = @root.list_names(folder) catch e { return :failed(e.reason) }
@@ -63,14 +64,54 @@ pub Workspace is Files {
   }
 }
 
-// What can't be looked up or followed counts as a file, so that reading it gives the reason.
+// What can't be looked up or followed counts as a file, so that reading it gives the reason. But a
+// path that's too long, or has too many links, counts as a folder. Listing that ends the walk at
+// once, where it would otherwise try every way through a long loop before anything was read.
 fn Workspace.is_folder(self, path: Str) -> Bool {
-  stat = (@root.stat(path) catch _ { none }) else return false
-  if stat.kind is not :link { return stat.kind is :folder }
+  {
+    stat = @root.stat(path) else return false
+    if stat.kind is not :link { return stat.kind is :folder }
 
-  // `stat` doesn't follow a link. A read of no bytes does, and costs far less than a listing.
-  _ = @root.read_bytes_at(path, 0, 0) catch e { return e.reason is :is_folder }
+    // `stat` doesn't follow a link. A read of no bytes does, and costs far less than a listing.
+    _ = @root.read_bytes_at(path, 0, 0)
+    false
+  } catch e {
+    e.reason is :is_folder | :invalid
+  }
+}
+
+// Whether a path ends in a link that it has been through already, and could go round again without
+// end. The system would refuse it in the end, but only after we had listed dozens of laps.
+fn Workspace.closes_loop(self, path: Str) -> Bool {
+  link = @look_up(path) else return false
+  if link.kind is not :link { return false }
+  var rest = path
+  while rest.cut_last('/') is (before, some(_)) {
+    if @look_up(before) is some(earlier)
+        and earlier.is_same_file(link)
+        and @goes_round(path, lap: path.trim_prefix(before)) {
+      return true
+    }
+
+    rest = before
+  }
+
   false
+}
+
+// Whether a lap can be added to a path until the system finds it too long, or with too many links.
+// Meeting a link twice isn't enough, since a hard link to it can lead elsewhere.
+fn Workspace.goes_round(self, path: Str, lap: Str) -> Bool {
+  var further = "{path}{lap}"
+  while (@root.stat(further) catch e { return e.reason is :invalid }) is not none {
+    further.add(lap)
+  }
+
+  false
+}
+
+fn Workspace.look_up(self, path: Str) -> system.Stat? {
+  @root.stat(path) catch _ { none }
 }
 
 // Returns a path to the same place that has no "..", since `root` accepts none.

@@ -159,3 +159,52 @@ test "an entry that can't be looked up isn't skipped" {
   Disk.denied = ["project/{path}"]
   expect key_for() fails UnreadableInput(e) and e.path == path and e.reason == :denied
 }
+
+test "links that go round in a loop give no key, and the second lap isn't made" {
+  target: Path = each(".", "..", "../include")
+  file_details.make_symlink(target, "project/include/x")
+  file_details.make_symlink(target, "project/include/y")
+  expect key_for() fails UnreadableInput(e)
+    and e.path.starts_with("include/x/")
+    and e.reason == :invalid
+  expect Files.list.calls.size <= 8 and Files.digest never called
+}
+
+test "a loop may take more than one link" {
+  file_details.make_symlink("../third", "project/include/t")
+  file_details.make_symlink("../include", "project/third/i")
+  expect key_for() fails UnreadableInput { path: "include/t/i/t", reason: :invalid }
+}
+
+test "a forked loop of more links than the system follows is refused promptly" {
+  for i in 0..50 {
+    io.make_folders("project/gen/{i}")
+    for name in ["x", "y"] {
+      file_details.make_symlink(system.any_path("../{(i + 1) % 50}"), "project/gen/{i}/{name}")
+    }
+  }
+
+  expect key_for(["gen"]) fails UnreadableInput(e)
+    and e.path.starts_with("gen/0/x/")
+    and e.reason == :invalid
+  expect Files.list.calls.size < 50
+}
+
+test "two links to one folder aren't a loop, and nor is a loop on the way to a declared folder" {
+  file_details.make_symlink("../third", "project/include/t")
+  file_details.make_symlink("../../third", "project/include/sys/t")
+  expect paths_in(key_for()).filter(path => not usual_inputs.has(path))
+    == ["include/sys/t/config.h", "include/t/config.h"]
+
+  file_details.make_symlink(".", "project/self")
+  expect paths_in(key_for(["self/self/third"], [])) == ["self/self/third/config.h"]
+}
+
+// `cp -al` and stores that merge equal files give one link several names.
+test "one link in two folders isn't a loop if it leads to two places" {
+  Disk.write_file("project/gen/sub/sub/d.h", "d")
+  file_details.make_symlink("sub", "project/gen/next")
+  file_details.make_hard_link("project/gen/next", "project/gen/sub/next")
+  expect paths_in(key_for(["gen"], []))
+    == ["gen/next/next/d.h", "gen/next/sub/d.h", "gen/sub/next/d.h", "gen/sub/sub/d.h"]
+}
