@@ -56,12 +56,20 @@ pub Workspace is Files {
 
   fn list(self, path: Str) -> Files.list uses files.read {
     folder = @resolve(path) catch reason { return :failed(reason) }
+    if @hides_names() { return :failed(:denied) }
     if @closes_loop(folder) { return :failed(:invalid) }
 
     // `root.list` would leave out a name that it can't look up.
     names = @root.list_names(folder) catch e { return :failed(e.reason) }
     :found(names.map(name => Entry { name, is_folder: @is_folder(path_in(folder, name)) }))
   }
+}
+
+// A handle from `grants.readable_files` lists only the names that it was given, so a new file would
+// go unnoticed. It denies every other name, even the empty one, which other handles call invalid.
+fn Workspace.hides_names(self) -> Bool {
+  _ = @root.stat("") catch e { return e.reason is not :invalid }
+  true
 }
 
 // What can't be looked up or followed counts as a file, so that reading it gives the reason. But a

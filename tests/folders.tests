@@ -208,3 +208,12 @@ test "one link in two folders isn't a loop if it leads to two places" {
   expect paths_in(key_for(["gen"], []))
     == ["gen/next/next/d.h", "gen/next/sub/d.h", "gen/sub/next/d.h", "gen/sub/sub/d.h"]
 }
+
+test "a workspace of listed files gives no key for a folder, since it can't see all of one" {
+  listed = grants.readable_files("project", ["include", "include/a.h"], max_file_bytes: 100)
+  with Files = Workspace.new(listed) {
+    path: Text = each("include", ".")
+    expect key_for([path], []) fails UnreadableInput(e) and e.path == path and e.reason == :denied
+    expect paths_in(key_for([], ["include/a.h"])) == ["include/a.h"]
+  }
+}
