@@ -1,0 +1,123 @@
+// Compares `derive` with a plain list of files, whatever order the entries arrive in.
+import actionkeys { Action, ActionKey, Digest, Files, UnreadableInput }
+import random
+
+with actionkeys
+
+// Some of these sort between a folder and its files, and one sorts before ".".
+table File | path: Str {
+  dash     | "-a"
+  beside   | "a-b/c"
+  top      | "a.c"
+  hidden   | "a/.h"
+  middle   | "a/b.c"
+  deep     | "a/b/c"
+  deeper   | "a/b/d/e"
+  sibling  | "a/c/c"
+  longer   | "ab/c"
+}
+
+table Folder | path: Str {
+  whole      | "."
+  outer      | "a"
+  beside     | "a-b"
+  inner      | "a/b"
+  sibling    | "a/c"
+  longer     | "ab"
+}
+
+type Step = write(File, Bool) | remove(File)
+
+// Passes on each listing in another order.
+type Shuffled { seed: u64 }
+
+Shuffled is Files {
+  forward digest
+
+  fn list(self, path: Str) -> Files.list {
+    var answer = Files.list(path)
+    var rng = random.new(@seed)
+    if edit answer is :found(entries) { rng.shuffle(edit entries) }
+    answer
+  }
+}
+
+fn key_for(folders: [Folder], files: [File]) -> ActionKey {
+  inputs: List<Text> = files.map(file => copy file.path)
+  paths: List<Text> = folders.map(folder => copy folder.path)
+  actionkeys.derive(Action.new(["cc"], "gcc", inputs, folders: paths)).key
+}
+
+fn is_below(path: Str, folders: [Folder]) -> Bool {
+  folders.any(folder => folder is :whole or path.starts_with("{folder.path}/"))
+}
+
+test "the key changes exactly when a file below a declared folder does" (
+  folders: List<Folder>,
+  steps: List<Step>,
+  seed: u64,
+) {
+  for folder in Folder.all { Files.make_folder(folder.path) }
+  var model = Map<Text, Text>(), last_key = key_for(folders, [])
+  var last_inputs = List<(Text, Digest)>()
+  for step in steps {
+    match step {
+      :write(file, version) => {
+        Files.write(file.path, "{version}")
+        model[file.path] = "{version}"
+      }
+      :remove(file) => {
+        Files.make_unreadable(file.path, :missing)
+        _ = model.swap_remove(file.path)
+      }
+    }
+
+    paths = model.keys().filter(path => is_below(path, folders)).sorted()
+    inputs = paths.map(path => (path, Digest.of(model[path])))
+    reads_before = Files.paths_read.size
+    key = with Files = Shuffled { seed } { key_for(folders, []) }
+    expect key.description.inputs.map(input => (input.path, input.digest)) == inputs
+    expect Files.paths_read[reads_before..] == paths
+    expect (key.digest == last_key.digest) == (inputs == last_inputs)
+    (last_key, last_inputs) = (key, inputs)
+  }
+
+  expect Files.paths_listed.all(path => is_below("{path}/", folders))
+}
+
+fn outcome(folders: [Folder], files: [File]) -> Text {
+  "{key_for(folders, files)}" catch UnreadableInput(e) { "{e}" }
+}
+
+test "neither my lists' order nor a folder's changes the key or the error" (
+  folders: List<Folder>,
+  files: List<File>,
+  bad_folders: (Folder?, Folder?),
+  bad_files: (File?, File?),
+  seed: u64,
+) {
+  for file in File.all { Files.write(file.path, file.path) }
+  for bad in [bad_folders.0, bad_folders.1] {
+    if bad is some(folder) { Files.make_unreadable(folder.path, :denied) }
+  }
+
+  for bad in [bad_files.0, bad_files.1] {
+    if bad is some(file) { Files.make_unreadable(file.path, :busy) }
+  }
+
+  reordered = with Files = Shuffled { seed } { outcome(folders.reversed(), files.reversed()) }
+  expect reordered == outcome(folders, files)
+}
+
+test "of several faults, the first folder on the way down is given, and then the first file" {
+  for file in File.all { Files.write(file.path, file.path) }
+  for path in ["a-b/c", "a/.h", "a-b", "a/b", "a/c"] { Files.make_unreadable(path, :denied) }
+  seed = u64(each(0..10))
+  for path in ["a/b", "a/c", "a-b"] {
+    error = with Files = Shuffled { seed } { outcome([:whole], []) }
+    expect error == "{UnreadableInput { path, reason: :denied }}"
+    Files.make_folder(path)
+  }
+
+  expect key_for([:whole], [:hidden]) fails UnreadableInput { path: "a-b/c", reason: :denied }
+}
