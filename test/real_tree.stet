@@ -1,0 +1,87 @@
+// Declares folders on a real disk, whose links, pipes and odd names the fake one only imitates.
+import actionkeys { Action, Digest, Files, UnreadableInput, Workspace }
+import file_details
+import grants
+import io
+import system
+
+const file_count = 50_000
+
+fn main() {
+  io.with_temp_folder(folder => {
+    root: Path = "{folder}/project"
+    for name in ["include", "third", "large"] { io.make_folders("{root}/{name}") }
+    io.make_folders("{folder}/outside")
+    io.save("{root}/include/a.h", "a")
+    io.save("{root}/third/config.h", "one")
+    with Files = Workspace.new(grants.readable(root)) {
+      check_links(root)
+      check_faults(root)
+      check_odd_names(root)
+      check_large_folder(root)
+    }
+  })
+}
+
+fn check_links(root: Path) {
+  file_details.make_symlink("a.h", "{root}/include/l.h")
+  file_details.make_symlink("../third", "{root}/include/t")
+  expected: List<(Text, Digest)> = [
+    ("include/a.h", Digest.of("a")),
+    ("include/l.h", Digest.of("a")),
+    ("include/t/config.h", Digest.of("one")),
+  ]
+
+  check(inputs_of("include") == expected, "what the links lead to")
+}
+
+fn check_faults(root: Path) {
+  at: Path = "{root}/include/x"
+  file_details.make_pipe("{root}/pipe", 0o644)
+  faults: List<(Path, system.FsError)> = [
+    ("nothing", :missing),
+    ("../pipe", :not_file),
+    ("../../outside", :denied),
+    ("x", :invalid),
+  ]
+  for (target, reason) in faults {
+    file_details.make_symlink(target, at)
+    check(fault_in("include") == UnreadableInput { path: "include/x", reason }, "a link's fault")
+    io.remove(at)
+  }
+
+  io.rename("{root}/pipe", at)
+  check(fault_in("include") == UnreadableInput { path: "include/x", reason: :not_file }, "a pipe")
+}
+
+// Two names that aren't UTF-8 mustn't become one.
+fn check_odd_names(root: Path) {
+  names = [[u8(0xfe)], [u8(0xff)]].map(name => system.decode_file_name(name))
+  io.make_folders("{root}/odd")
+  for name in names { io.save("{root}/odd/{name}", name) }
+  check(inputs_of("odd") == names.map(name => ("odd/{name}", Digest.of(name))), "the odd names")
+}
+
+fn check_large_folder(root: Path) {
+  names = List.filled_by(file_count, i => "header{i}.h")
+  for name in names { io.save("{root}/large/{name}", name, durable: false) }
+  expected = names.sorted().map(name => ("large/{name}", Digest.of(name)))
+  check(inputs_of("large") == expected, "the large folder")
+
+  for name in ["x", "y"] { file_details.make_symlink(".", "{root}/large/{name}") }
+  check(fault_in("large") == UnreadableInput { path: "large/x/x", reason: :invalid }, "the loop")
+}
+
+fn inputs_of(folder: Text) -> List<(Text, Digest)> {
+  key = actionkeys.derive(Action.new(["cc"], "gcc", folders: [folder])).key
+  key.description.inputs.map(input => (input.path, input.digest))
+}
+
+fn fault_in(folder: Text) -> UnreadableInput? {
+  _ = inputs_of(folder) catch UnreadableInput(e) { return e }
+  none
+}
+
+fn check(is_right: Bool, what: Str) {
+  if not is_right { panic("the check of {what} failed") }
+}
