@@ -15,4 +15,9 @@ import sha256
 import system
 
 part action, changes, decoding, description, encoding, files, folders, key
-part proofs/climbing, proofs/environment, proofs/normal_form, proofs/paths, proofs/round_trip
+part proofs/climbing
+part proofs/environment
+part proofs/listings
+part proofs/normal_form
+part proofs/paths
+part proofs/round_trip

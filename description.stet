@@ -23,9 +23,13 @@ pub type Description {
 
 // Lists the folders, and then asks for the digest of each input. It stops at the first failure.
 fn describe(action: Action) -> Description {
-  claim before Files.digest(path) { action.inputs.has(path) }
-  claim fails == any Files.digest(_) returned answer { answer is not :found(_) }
-  claim if succeeds { describes(result, action) }
+  claim before Files.digest(path) { action.inputs.has(path) or was_shown(path, false) }
+  claim succeeds == (listings_are_good() and digests_are_good())
+  claim if succeeds {
+    describes(result, action) and listed_all_below(action.folders)
+  }
+
+  claim if succeeds { has_just_the_inputs(result, action) }
   claim if succeeds {
     every input in result.inputs {
       any Files.digest(path) returned answer {
@@ -35,9 +39,8 @@ fn describe(action: Action) -> Description {
   }
 
   var inputs = List<Input>()
-  for path in sorted_set(action.inputs + files_below(action.folders)) {
-    inputs.push(Input { path, digest: read_digest(path) })
-  }
+  paths = input_paths(action)
+  for path in paths { inputs.push(Input { path, digest: read_digest(path) }) }
 
   Description {
     command: action.command,
@@ -50,14 +53,41 @@ fn describe(action: Action) -> Description {
   }
 }
 
-// Whether a description has all that was declared, and nothing else.
+// The declared files and those below the declared folders, as one list.
+fn input_paths(action: Action) -> List<Text> {
+  claim succeeds == listings_are_good()
+  claim if succeeds { is_ascending(result) and result.all(path => is_clean(path)) }
+  claim if succeeds { listed_all_below(action.folders) }
+  claim if succeeds {
+    every path: Text {
+      result.has(path) == (action.inputs.has(path) or was_shown(path, false))
+    }
+  }
+
+  claim if succeeds and action.folders.size == 0 { result == action.inputs }
+
+  if action.folders.is_empty() { return action.inputs }
+  sorted_set(action.inputs + files_below(action.folders))
+}
+
+// Whether a description has all that was declared, and nothing else. With folders, its inputs
+// depend on the listings, and `has_just_the_inputs` says what they are.
 spec fn describes(description: Description, action: Action) -> Bool {
   description.command == action.command
-    and description.inputs.map(input => input.path) == action.inputs
+    and description.folders == action.folders
+    and (action.folders.size > 0 or description.inputs.map(input => input.path) == action.inputs)
     and description.env == action.env
     and description.toolchain == action.toolchain
     and description.outputs == action.outputs
     and description.escapes == action.escapes
+}
+
+// Whether a description's inputs are the declared files and those that the listings showed.
+spec fn has_just_the_inputs(description: Description, action: Action) -> Bool {
+  paths = description.inputs.map(input => input.path)
+  every path: Text {
+    paths.has(path) == (action.inputs.has(path) or was_shown(path, false))
+  }
 }
 
 spec fn paths_ascend(inputs: [Input]) -> Bool { inputs.strictly_sorted((a, b) => a.path < b.path) }

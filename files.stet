@@ -55,6 +55,24 @@ pub Workspace is Files {
   }
 
   fn list(self, path: Str) -> Files.list uses files.read {
+    // It lists only the folder that it's asked for, and passes on every name in it. It reads no
+    // byte of any file.
+    claim never uses files except [
+      grants.Readable.list_names,
+      grants.Readable.stat,
+      grants.Readable.read_bytes_at,
+    ]
+
+    claim before grants.Readable.read_bytes_at(_, _, _, size) { size == 0 }
+    claim before grants.Readable.list_names(_, name) {
+      any Workspace.resolve(_, asked) returned resolved { asked == path and name == resolved }
+    }
+
+    claim (result is :found(_)) == (grants.Readable.list_names returned _)
+    claim if result is :found(entries) {
+      last grants.Readable.list_names returned names and entries.map(entry => entry.name) == names
+    }
+
     folder = @resolve(path) catch reason { return :failed(reason) }
     if @hides_names() { return :failed(:denied) }
     if @closes_loop(folder) { return :failed(:invalid) }

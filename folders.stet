@@ -6,8 +6,35 @@ part of actionkeys
 // listed. It goes depth first and in byte order, so it gets to the bottom of a loop without trying
 // every way round it, and the order of a folder's entries can't change which failure it meets.
 fn files_below(folders: [Text]) -> List<Text> {
+  proved require folders.all(path => is_clean(path))
+
+  claim before Files.list(path) { folders.has(path) or was_shown(path, true) }
+  claim before Files.list(path) { not was_listed(path) and listings_are_good() }
+  claim succeeds == listings_are_good()
+  claim if fails UnreadableInput(e) {
+    last Files.list(path) returned answer and path == e.path and not is_listing(answer)
+  }
+
+  claim if folders.size == 0 { Files.list never called }
+  claim if succeeds {
+    listed_all_below(folders) and result.all(path => is_clean(path))
+  }
+
+  claim if succeeds {
+    every path: Text { result.has(path) == was_shown(path, false) }
+  }
+
   var files = List<Text>(), listed = Set<Text>(), waiting = folders.reversed()
   while waiting.pop() is some(folder) {
+    invariant listings_are_good()
+    invariant if folders.size == 0 { waiting.size == 0 and Files.list never called }
+    invariant files.all(path => is_clean(path)) and waiting.all(path => is_clean(path))
+    invariant every path: Text { listed.has(path) == was_listed(path) }
+    invariant every path: Text { files.has(path) == was_shown(path, false) }
+    invariant every path: Text {
+      (listed.has(path) or waiting.has(path)) == (folders.has(path) or was_shown(path, true))
+    }
+
     if listed.has(folder) { continue }
     listed.add(folder)
     entries = read_entries(folder)
@@ -19,6 +46,13 @@ fn files_below(folders: [Text]) -> List<Text> {
 }
 
 fn paths_of(folder: Str, entries: [Entry], are_folders: Bool) -> List<Text> {
+  proved require is_clean(folder) and entries.all(entry => is_step_down(entry.name))
+
+  claim result.all(path => is_clean(path))
+  claim every path: Text {
+    result.has(path) == shows(folder, entries, path, are_folders)
+  }
+
   entries.filter(entry => entry.is_folder == are_folders).map(entry => path_in(folder, entry.name))
 }
 
@@ -39,6 +73,16 @@ fn read_entries(path: Str) -> List<Entry> {
   entries
 }
 
-fn is_valid_entry(name: Str) -> Bool { name is not ("" | "." | "..") and not name.has('/') }
+fn is_valid_entry(name: Str) -> Bool {
+  claim result == is_step_down(name)
 
-fn path_in(folder: Str, name: Str) -> Text { clean_path("{folder}/{name}") }
+  name is not ("" | "." | "..") and not name.has('/')
+}
+
+fn path_in(folder: Str, name: Str) -> Text {
+  claim result == child_of(folder, name)
+  claim if is_clean(folder) and is_step_down(name) { is_clean(result) }
+
+  proof if is_clean(folder) and is_step_down(name) { a_child_is_one_step_down(folder, name) }
+  if folder == "." { name } else if folder == "/" { "/{name}" } else { "{folder}/{name}" }
+}

@@ -47,22 +47,34 @@ pub type Plan { pub readonly key: ActionKey, pub readonly environment: List<Vari
 
 // Reads an action's declared inputs and all that's below its folders, and derives its key.
 pub fn derive(action: Action) -> Plan fails UnreadableInput uses Files {
-  claim before Files.digest(path) { action.inputs.has(path) }
+  // It only asks about what was declared, or was shown by the listing of a folder that it reached.
+  claim before Files.list(path) { action.folders.has(path) or was_shown(path, true) }
+  claim before Files.digest(path) { action.inputs.has(path) or was_shown(path, false) }
+  claim if action.folders.size == 0 { Files.list never called }
+
+  // It lists each folder once, and skips no folder or file.
+  claim before Files.list(path) { not was_listed(path) }
+  claim if succeeds { listed_all_below(action.folders) }
+  claim if succeeds { has_just_the_inputs(result.key.description, action) }
 
   // It asks for each input once and in order, stops at one that can't be read, and names that one.
   claim if succeeds {
-    Files.digest.calls.map(call => call.args.path) == action.inputs
+    Files.digest.calls.map(call => call.args.path)
+      == result.key.description.inputs.map(input => input.path)
   }
 
-  claim before Files.digest(_) {
-    every Files.digest(_) returned answer { answer is :found(_) }
-  }
+  claim before Files.list(_) { listings_are_good() and Files.digest never called }
+  claim before Files.digest(_) { listings_are_good() and digests_are_good() }
 
   claim if fails UnreadableInput(e) {
-    last Files.digest(path) returned answer and path == e.path and answer is not :found(_)
+    if listings_are_good() {
+      last Files.digest(path) returned answer and path == e.path and answer is not :found(_)
+    } else {
+      last Files.list(path) returned answer and path == e.path and not is_listing(answer)
+    }
   }
 
-  claim fails == any Files.digest(_) returned answer { answer is not :found(_) }
+  claim succeeds == (listings_are_good() and digests_are_good())
   claim if succeeds { describes(result.key.description, action) }
   claim if succeeds { result.key.is_shareable() == action.escapes.is_empty() }
   claim if succeeds { result.environment == action.env + action.escaped_env }

@@ -1,0 +1,63 @@
+// What the answers that `Files` has given so far say about the folders, for claims about the walk.
+
+part of actionkeys
+
+// The path of a name in a folder, whose own path is clean.
+spec fn child_of(folder: [u8], name: [u8]) -> [u8] {
+  if folder == "." { name } else if folder == "/" { folder + name } else { folder + "/" + name }
+}
+
+spec fn is_step_down(name: [u8]) -> Bool { is_step(name) and name != ".." and not name.has('/') }
+
+// An entry's path is clean, and leads to its folder and then takes one step, by its name.
+pub proof fn a_child_is_one_step_down(folder: [u8], name: [u8]) {
+  require is_clean(folder), is_step_down(name)
+
+  spec child = child_of(folder, name)
+
+  claim is_clean(child) and child.starts_with("/") == folder.starts_with("/")
+  claim steps_of(child) == steps_of(folder) + [name]
+
+  prove name.parts('/') == [name]
+  if folder.starts_with("/") {
+    root_adds_an_empty_part(folder)
+    root_adds_an_empty_part(child)
+    if folder != "/" { prove child[1..] == folder[1..] + "/" + name }
+  }
+}
+
+spec fn is_listing(answer: Files.list) -> Bool {
+  answer is :found(entries) and every entry in entries { is_step_down(entry.name) }
+}
+
+spec fn listings_are_good() -> Bool {
+  every Files.list(_) returned answer { is_listing(answer) }
+}
+
+spec fn digests_are_good() -> Bool {
+  every Files.digest(_) returned answer { answer is :found(_) }
+}
+
+spec fn was_listed(path: Str) -> Bool {
+  any Files.list(folder) returned _ { folder == path }
+}
+
+// Whether a listing has shown a folder, or else a file, at this path.
+spec fn was_shown(path: [u8], is_folder: Bool) -> Bool {
+  any Files.list(folder) returned answer {
+    answer is :found(entries) and shows(folder, entries, path, is_folder)
+  }
+}
+
+spec fn shows(folder: [u8], entries: [Entry], path: [u8], is_folder: Bool) -> Bool {
+  any entry in entries {
+    entry.is_folder == is_folder and path == child_of(folder, entry.name)
+  }
+}
+
+// Whether the folders that were listed are just the declared ones and all that are below them.
+spec fn listed_all_below(folders: [Text]) -> Bool {
+  every path: Text {
+    was_listed(path) == (folders.has(path) or was_shown(path, true))
+  }
+}
