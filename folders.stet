@@ -83,6 +83,5 @@ fn path_in(folder: Str, name: Str) -> Text {
   claim result == child_of(folder, name)
   claim if is_clean(folder) and is_step_down(name) { is_clean(result) }
 
-  proof if is_clean(folder) and is_step_down(name) { a_child_is_one_step_down(folder, name) }
   if folder == "." { name } else if folder == "/" { "/{name}" } else { "{folder}/{name}" }
 }
