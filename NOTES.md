@@ -26,6 +26,7 @@ None.
 - A file that's reached under two names, through a link or a `..`, is two inputs.
 - `derive` lists every folder before it reads any file, so a folder that can't be listed is reported first. It takes the declared folders in byte order, and finishes each, with its subfolders in byte order, before the next. It lists each once.
 - With `grants.readable_files`, an action with a folder gets no key, since a listing would leave out the files that aren't granted. The reason is `denied`.
+- `Workspace` can't read the hidden file that an unfinished `io.save` leaves, so a folder that holds one fails as `invalid`, with that file's path.
 - Below a folder, a link that leads out of the workspace is `denied`, even if it then leads back in, and a loop is `invalid`.
 - An output is judged by its spelling alone. One that names a folder is accepted, even `../project` from inside `project`.
 - Of several bad outputs, the error gives the first in byte order as they were declared, and not as they're cleaned.

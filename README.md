@@ -26,18 +26,49 @@ fn main() {
 }
 ```
 
-The package runs nothing, so a key is only sound if you run the action with `plan.environment` and no other variables, let it read only its declared inputs, and don't change those until it ends. [demo/main.stet](demo/main.stet) is a whole build tool in miniature, and `stet run demo/main.stet` builds and runs it.
+The package runs nothing, so a key is only sound if you run the action with `plan.environment` and no other variables, let it read only its declared inputs and folders, and don't change those until it ends. [demo/main.stet](demo/main.stet) is a whole build tool in miniature, and `stet run demo/main.stet` builds and runs it.
 
 | Call | What it does |
 |-|-|
-| `Action.new(…)` | Declares an action. It sorts the inputs, variables and outputs, drops repeats, and cleans `./a//b` to `a/b`. It fails if a variable's name is empty or holds `=` or a NUL, if a variable has two values, or if an output doesn't end in a name, such as `""`, `/` or `out/..`. It checks those in that order, and gives the first culprit in byte order. |
-| `derive(action)` | Asks `Files` for each input's digest, and returns a `Plan` with a `key` and an `environment`. It fails if an input can't be read. |
+| `Action.new(…)` | Declares an action. It sorts the inputs, folders, variables and outputs, drops repeats, and cleans `./a//b` to `a/b`. It fails if a variable's name is empty or holds `=` or a NUL, if a variable has two values, or if an output doesn't end in a name, such as `""`, `/` or `out/..`. It checks those in that order, and gives the first culprit in byte order. |
+| `derive(action)` | Asks `Files` for each folder's entries and each input's digest, and returns a `Plan` with a `key` and an `environment`. It fails with `UnreadableInput`, which has the path and the reason, if a folder can't be listed or an input can't be read. |
 | `key.is_shareable()` | Says whether the key may be used with a cache that other machines use. |
-| `key.first_change_since(earlier)` | Returns the first field that changed, which prints as in `the input hello.h was changed`. It looks at the command, inputs, variables, toolchain, outputs and escapes, in that order, and shows no values. |
+| `key.first_change_since(earlier)` | Returns the first field that changed, which prints as in `the input hello.h was changed`. It looks at the command, folders, inputs, variables, toolchain, outputs and escapes, in that order, and shows no values. |
 | `key.description.encode()` | Returns the canonical encoding, whose SHA-256 is the key. It holds the declared variables' values in the clear. [encoding.stet](encoding.stet) has the format. |
 | `Description.decode(bytes).key()` | Gets a stored key back, to compare with a later one. It fails on bytes that no action could give. |
 
-`Workspace` reads the files below one folder. A path may have a `..` that steps back out of a real folder below that one, as in `src/../include/a.h`, though that's a different input from `include/a.h`. It refuses an absolute path, a link that leads out, a `..` that steps back out of a link, and one that climbs above its folder. To read from elsewhere, or to use digests that you already have, provide the `Files` port yourself. It has one operation, `digest(path)`.
+`Workspace` reads the files below one folder. A path may have a `..` that steps back out of a real folder below that one, as in `src/../include/a.h`, though that's a different input from `include/a.h`. It refuses an absolute path, a link that leads out, a `..` that steps back out of a link, and one that climbs above its folder.
+
+## Folders
+
+No list of files can notice a new header that shadows one of them. So declare the folders that the compiler searches, as in `Action.new(…, folders: ["include", "third"])`. The folder `.` is the whole workspace.
+
+The folders are in the key, even empty ones, and in `key.description.folders`. Every file below one, at any depth, becomes an input in `key.description.inputs`, even a hidden file or one of the action's outputs. Changes print as in `the folder include was added` and `the input include/config.h was added`. An action with no folders has the key and the encoding that it had before there were any.
+
+`Workspace` follows a folder's path as it does a file's. A link below the folder counts as what it leads to, under its own name. Nothing is skipped, so there's no key if the folder holds a pipe, or a link that leads nowhere, out of the workspace or round in a loop.
+
+## Your own reader
+
+To read from elsewhere, or to use digests and listings that you already have, provide the `Files` port yourself, as in `with Files = index { … }`.
+
+```stet
+import build/actionkeys { Digest, Entry, Files }
+
+// What a build tool knows already. An entry is as in `Entry { name: "a.h", is_folder: false }`.
+pub data Index { digests: Map<Text, Digest>, folders: Map<Text, List<Entry>> }
+
+pub Index is Files {
+  fn digest(self, path: Str) -> Files.digest {
+    :found(@digests.get(path) else return :failed(:missing))
+  }
+
+  fn list(self, path: Str) -> Files.list {
+    :found(@folders.get(path) else return :failed(:missing))
+  }
+}
+```
+
+`list` gives all the entries of one folder, in any order, and `derive` goes on to list the subfolders. An entry's name is a single part of a path. If it's empty, `.` or `..`, or holds a `/`, the folder fails as `invalid`. If your reader follows links, it has to fail on a loop, or `derive` won't end. One that has no listings can answer `:failed(:unsupported)`, since `list` is never called for an action with no folders.
 
 ## Undeclared variables
 
@@ -68,8 +99,11 @@ test "an edit to hello.c changes the key" with actionkeys {
 }
 ```
 
+A fake folder exists if a file is below it, or after `Files.make_folder(path)`, and `.` always does. `make_unreadable` works on a folder too, until it's made again, and `Files.paths_listed` has the folders that were listed. To remove a file, or a folder and all that's below it, make it unreadable as `:missing`.
+
 ## Limits
 
+- A subfolder counts only through its files, so adding or removing an empty one doesn't change the key. If one matters, declare it too.
 - A file's executable bit isn't in the key. A tool that needs it can work it into the digests of its own `Files` provider.
 - An escaped variable's value isn't in the key, so even a local cache can give a stale output after that value changes. To prevent that, declare the variable.
 - An input that changes during a build isn't noticed. Derive the key again after the run, and store the output only if it's the same.
@@ -77,15 +111,17 @@ test "an edit to hello.c changes the key" with actionkeys {
 
 ## What's proved
 
-- The order of the inputs, variables and outputs makes no difference to an action, to the error if it's refused, or to its key if the files have the same digests. Two actions are equal exactly when they declare the same things, and escape the same names with the same values.
+- The order of the inputs, folders, variables and outputs makes no difference to an action, to the error if it's refused, or to its key if the same files are found with the same digests. Two actions are equal exactly when they declare the same things, and escape the same names with the same values.
 - `Action.new` fails exactly when there's a bad name, a variable with two values or an output that doesn't end in a name. The error is for the first of those kinds, and gives the first culprit in byte order, as it was declared. `allow_undeclared` fails exactly when the name is bad or declared, and then changes nothing.
 - Cleaning a path drops only its empty and `.` parts. It keeps every other part in order, including each `..`, and whether the path is absolute. Two paths clean to the same text exactly when they agree in those.
 - A description has everything that was declared, with the digests that `Files` gave, and any change to a description changes its encoding.
+- A description's inputs are exactly the declared files, and the files that `Files` listed in a declared folder or in any subfolder below it, in byte order with no repeats. A found file's path leads to its folder, and then takes one step down.
 - Decoding an encoding gives back the same description. The decoder accepts no other bytes, always ends and never panics. What it accepts, some action could give: the lists are in order, the paths are clean, each output ends in a name, and no name is bad, or both declared and escaped.
 - Every key's digest is the SHA-256 of its own description's encoding, and it's shareable exactly when no variable was escaped. Its text has the whole digest, and begins with `unsound-` exactly when it isn't shareable.
 - A plan's environment has every declared variable, and each escaped one that's set, with the value that it was last given, even an empty one. It has nothing else, and no name twice. Joined to its value with `=`, each name sets just that variable, so none is set twice. The declared ones come first, and each group is in order of name.
-- `Files` is asked only about the declared inputs. There's a key exactly when every answer is a digest, and then each input was asked for once, in order. Otherwise the asking stops at the input that the failure names.
+- `Files` is asked only about the declared files and folders, and what its listings show below those folders. No folder is listed twice, and none at all if the action has none. There's a key exactly when every answer is a digest or a listing of valid names, and then each input was asked for once, in order. Otherwise the asking stops at the path that the failure names.
 - Unless it refuses a path, `Workspace` makes one read, and gives a digest exactly when that read succeeds. A path with no `..` is read as it is. One with a `..` is read exactly when it's clean and relative, never climbs above the folder, and each step that was looked at is a real folder. What's read then leads to the same place as the path that was asked for, whatever links are on the way.
+- To list a folder, `Workspace` follows its path by the same rules, lists nothing else and reads no byte of any file. If it gives a listing, that has every name that its handle gave.
 - The change that's named really happened, and nothing before it changed. None is named only if the descriptions are the same, so one always is if the digests differ.
 
 ## Where the proofs stop
@@ -93,11 +129,14 @@ test "an edit to hello.c changes the key" with actionkeys {
 These are only tested:
 - That `allow_undeclared` is a marked call which a program can ban, and that a program can't change the fields of an action, a description, a key or a plan. The compiler enforces both, and [test/importers.sh](test/importers.sh) checks that it still does. It also fails if another public function handles an action or a plan, since that could be a second way to escape.
 - That a cleaned path names the same file on a real system, and that `Workspace` stays in its folder. [test/real_folder.stet](test/real_folder.stet) tries some 37,000 short paths on a folder with links, and checks each digest or reason against what the system does.
+- That the order of a folder's entries doesn't change which error you get. [tests/folder_model.tests](tests/folder_model.tests) shuffles them.
+- Which entries `Workspace` calls folders, and that it follows links, refuses a loop promptly, refuses a handle that hides files, and lists any other folder. [test/real_tree.stet](test/real_tree.stet) tries links, loops and 50,000 files on a real disk. It isn't proved that the walk ends.
+- That an action with no folders has the key that it had before there were any.
 - That `Workspace` hashes a file's whole contents, unaltered.
 - Which variable an `AlreadyDeclared` names, the reason in an `UnreadableInput`, which `DecodeError` is given, the text of explanations and errors, and the fake files.
 
 These are assumed:
 - Different encodings have different keys. That rests on SHA-256, from Stet's standard library, which marks it as experimental.
 - From a real folder, `..` leads back to the folder that holds it, and nothing is moved while `Workspace` follows a path.
-- A `Files` provider of your own gives true digests.
+- A `Files` provider of your own gives true digests and whole listings.
 - Stored bytes are the ones that you stored. `decode` checks their form, and can't tell if someone has replaced them with another description, such as one without its escapes. That one has a different digest.

@@ -111,10 +111,29 @@ awk '{ print }
   /^limits / { print "  may read project" }
   /^package / { print "  may use files.read" }' "$scratch/package.stet" > package.stet
 example 1 > src/main.stet
-example 3 > src/main.tests
+example 4 > src/main.tests
 mkdir project
 echo "int a;" > project/hello.c
 stet test > "$scratch/report" 2>&1 || give_up "The README's test should have passed:"
 grep -q "1 test passed" "$scratch/report" || give_up "The README's test should have been run:"
 stet run > "$scratch/report" 2>&1 || give_up "The README's program should have run:"
 grep -qx '[0-9a-f]\{64\}' "$scratch/report" || give_up "The README's program should print a key:"
+
+# The README's own reader can serve a folder.
+example 2 > src/index.stet
+cat > src/main.stet << 'END'
+import build/actionkeys { Action, Digest, Entry, Files }
+import ./index { Index }
+
+fn main() {
+  var known = Index { digests: Map(), folders: Map() }
+  known.digests["inc/a.h"] = Digest.of("a")
+  known.folders["inc"] = [Entry { name: "a.h", is_folder: false }]
+  plan = with Files = known { actionkeys.derive(Action.new(["cc"], "gcc 13", folders: ["inc"])) }
+  for input in plan.key.description.inputs { Console.print(input.path) }
+}
+END
+
+rm src/main.tests
+stet run > "$scratch/report" 2>&1 || give_up "The README's reader should have run:"
+grep -qx 'inc/a.h' "$scratch/report" || give_up "The README's reader should have listed inc/a.h:"
