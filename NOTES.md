@@ -9,12 +9,13 @@ None.
 3. A description that I stored decodes to the very same description, and each description has just one encoding.
 4. A key that was derived with an escaped variable is never marked as shareable.
 5. An action is given no variable that I didn't declare, unless it's on the visible escape list, and only the marked call puts one there.
-6. Nothing is listed or read but the files and folders that I declared, and what's below those folders. No other file affects the key. If any of them can't be listed or read, I get no key.
+6. Nothing is listed or read but the files and folders that I declared, and what's below those folders that they don't pass over. No other file affects the key. If any of them can't be listed or read, I get no key.
 7. When two keys differ, I'm told the first field that changed, and never one that didn't.
 8. However the names and values in a plan's environment are joined with `=`, no variable is set twice.
 9. `decode` accepts just the descriptions that some action could give.
 10. The digest that `Workspace` gives is that of the file that the system would open at the declared path, and never of one outside its folder.
-11. Adding, removing, renaming or editing any file below a declared folder changes the canonical encoding, or leaves me with no key.
+11. A declared folder passes over each of the action's outputs that lies below it, and all that's in that output. What it passes over isn't listed or read for it, and doesn't affect the key by being there, by being missing or by what it holds.
+12. Adding, removing, renaming or editing any other file below a declared folder changes the canonical encoding, or leaves me with no key.
 
 ## Other rules that a user would notice
 - Paths and names are compared byte by byte, so case and Unicode form matter. Only `/` separates the parts of a path.
@@ -24,6 +25,9 @@ None.
 - If `Workspace` is asked directly, and not through `derive`, it refuses a path that isn't clean as `invalid`.
 - An input is one file, and a folder that's declared as one fails with `is_folder`. An empty folder path cleans to `.`, the whole workspace.
 - A file that's reached under two names, through a link or a `..`, is two inputs.
+- An output that's declared as an input too is still an input. A declared folder that is an output, or lies inside one, still gives its files, even if another declared folder passes over them.
+- A folder on the way to an output isn't passed over. With the output `out/m.o`, there's no key if `out` can't be listed.
+- When `Workspace` lists a folder, it looks at what kind of thing each entry is, even an output, and follows a link to see. It reads no byte of it, and what it sees of an output makes no difference.
 - `derive` lists every folder before it reads any file, so a folder that can't be listed is reported first. It takes the declared folders in byte order, and finishes each, with its subfolders in byte order, before the next. It lists each once.
 - With `grants.readable_files`, an action with a folder gets no key, since a listing would leave out the files that aren't granted. The reason is `denied`.
 - `Workspace` can't read the hidden file that an unfinished `io.save` leaves, so a folder that holds one fails as `invalid`, with that file's path.
