@@ -61,7 +61,7 @@ pub InvalidOutput is Shown {
 
 // Declares an action. `toolchain` is any text that changes whenever the tools do, such as a
 // version and a digest. Paths are separated by slashes. Every file below one of `folders` is an
-// input too.
+// input too, except that a folder passes over any of `outputs` below it, and all that's in one.
 pub fn Action.new(
   command: [Text],
   toolchain: Str,

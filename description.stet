@@ -67,7 +67,7 @@ fn input_paths(action: Action) -> List<Text> {
   claim if succeeds and action.folders.size == 0 { result == action.inputs }
 
   if action.folders.is_empty() { return action.inputs }
-  sorted_set(action.inputs + files_below(action.folders))
+  sorted_set(action.inputs + files_below(action.folders, Set.of(action.outputs)))
 }
 
 // Whether a description has all that was declared, and nothing else. With folders, its inputs

@@ -5,7 +5,10 @@ part of actionkeys
 // Returns the path of every file below these folders, and stops at the first folder that can't be
 // listed. It goes depth first and in byte order, so it gets to the bottom of a loop without trying
 // every way round it, and the order of a folder's entries can't change which failure it meets.
-fn files_below(folders: [Text]) -> List<Text> {
+//
+// It passes over each entry that's one of the outputs, and so never comes to what's inside one. A
+// declared folder isn't an entry, so it's listed even if it is an output or lies inside one.
+fn files_below(folders: [Text], outputs: Set<Text>) -> List<Text> {
   proved require folders.all(path => is_clean(path))
 
   claim before Files.list(path) { folders.has(path) or was_shown(path, true) }
@@ -38,14 +41,14 @@ fn files_below(folders: [Text]) -> List<Text> {
     if listed.has(folder) { continue }
     listed.add(folder)
     entries = read_entries(folder)
-    files.append(paths_of(folder, entries, are_folders: false))
-    waiting.append(paths_of(folder, entries, are_folders: true).sorted().reversed())
+    files.append(paths_of(folder, entries, outputs, are_folders: false))
+    waiting.append(paths_of(folder, entries, outputs, are_folders: true).sorted().reversed())
   }
 
   files
 }
 
-fn paths_of(folder: Str, entries: [Entry], are_folders: Bool) -> List<Text> {
+fn paths_of(folder: Str, entries: [Entry], outputs: Set<Text>, are_folders: Bool) -> List<Text> {
   proved require is_clean(folder) and entries.all(entry => is_step_down(entry.name))
 
   claim result.all(path => is_clean(path))
@@ -53,7 +56,10 @@ fn paths_of(folder: Str, entries: [Entry], are_folders: Bool) -> List<Text> {
     result.has(path) == shows(folder, entries, path, are_folders)
   }
 
-  entries.filter(entry => entry.is_folder == are_folders).map(entry => path_in(folder, entry.name))
+  wanted = entries.filter(entry => entry.is_folder == are_folders)
+  var paths = wanted.map(entry => path_in(folder, entry.name))
+  paths.retain(path => not outputs.has(path))
+  paths
 }
 
 fn read_entries(path: Str) -> List<Entry> {

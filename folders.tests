@@ -2,12 +2,12 @@ import tasks
 
 with actionkeys
 
-fn key_for(folders: [Text], inputs: [Text] = []) -> ActionKey {
-  derive(Action.new(["cc"], "gcc", inputs, folders: folders)).key
+fn key_for(folders: [Text], inputs: [Text] = [], outputs: [Text] = []) -> ActionKey {
+  derive(Action.new(["cc"], "gcc", inputs, outputs: outputs, folders: folders)).key
 }
 
-fn inputs_for(folders: [Text]) -> List<Text> {
-  key_for(folders).description.inputs.map(input => input.path)
+fn inputs_for(folders: [Text], outputs: [Text] = []) -> List<Text> {
+  key_for(folders, outputs: outputs).description.inputs.map(input => input.path)
 }
 
 fn write_headers() {
@@ -52,10 +52,44 @@ test "what's reached twice is listed once and read once" {
   expect Files.paths_read == ["inc/a.h", "inc/sub/b.h", "inc2/c.h"]
 }
 
-test "an output below a declared folder is an input too" {
+test "an output below a declared folder is neither listed nor read" {
+  for path in ["a.c", "m.o", "out/x.o"] { Files.write(path, path) }
+  first = key_for(["."], outputs: ["m.o", "out"])
+  expect Files.paths_listed == ["."] and Files.paths_read == ["a.c"]
+  for path in ["m.o", "out"] { Files.make_unreadable(path, :denied) }
+  expect key_for(["."], outputs: ["m.o", "out"]) == first
+}
+
+test "an output that's declared as an input, or holds one, doesn't hide it" {
   write_headers()
-  action = Action.new(["cc"], "gcc", outputs: ["inc2/c.h"], folders: ["inc2"])
-  expect derive(action).key.description.inputs.map(input => input.path) == ["inc2/c.h"]
+  output: Text = each("inc", "inc/a.h")
+  first = key_for(["."], ["inc/a.h"], [output])
+  Files.write("inc/a.h", "edited")
+  expect key_for(["."], ["inc/a.h"], [output]).first_change_since(first)
+    == :input("inc/a.h", :changed)
+}
+
+test "a declared folder that is an output, or lies inside one, still gives its files" {
+  write_headers()
+  expect inputs_for(["inc"], outputs: ["inc"]) == ["inc/a.h", "inc/sub/b.h"]
+  expect inputs_for(["inc/sub"], outputs: ["inc"]) == ["inc/sub/b.h"]
+  expect inputs_for([".", "inc/sub"], outputs: ["inc"]) == ["inc/sub/b.h", "inc2/c.h"]
+  expect inputs_for([".", "inc"], outputs: ["inc", "inc/sub"]) == ["inc/a.h", "inc2/c.h"]
+}
+
+test "a folder on the way to an output still has to be listed" {
+  write_headers()
+  Files.make_unreadable("inc2", :denied)
+  expect key_for(["."], outputs: ["inc2/c.h"]) fails UnreadableInput {
+    path: "inc2",
+    reason: :denied,
+  }
+}
+
+test "an absolute output is only passed over by an absolute folder" {
+  for path in ["/m.o", "m.o"] { Files.write(path, path) }
+  expect inputs_for([".", "/"], outputs: ["/m.o"]) == ["m.o"]
+  expect inputs_for([".", "/"], outputs: ["m.o"]) == ["/m.o"]
 }
 
 test "a reader that gives no listing gives no key" {
@@ -76,7 +110,8 @@ test "a listing can't lead anywhere but one step down" {
   }
 
   Files.list.answer_next(:found([entry]))
-  expect key_for(["inc"]) fails UnreadableInput { path: "inc", reason: :invalid }
+  outputs: List<Text> = each([], ["inc/sub/b.h", "inc/../inc2/c.h"])
+  expect key_for(["inc"], outputs: outputs) fails UnreadableInput { path: "inc", reason: :invalid }
   expect Files.list.calls.size == 1 and Files.paths_read == []
 }
 

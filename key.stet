@@ -45,7 +45,8 @@ pub type Plan { pub readonly key: ActionKey, pub readonly environment: List<Vari
   // With a name there twice, the action could see the value that its key doesn't have.
   claim @environment.all_distinct(variable => variable.name)
 
-// Reads an action's declared inputs and all that's below its folders, and derives its key.
+// Reads an action's declared inputs and what's below its folders, and derives its key. A folder
+// passes over the action's own outputs.
 pub fn derive(action: Action) -> Plan fails UnreadableInput uses Files {
   // It only asks about what was declared, or was shown by the listing of a folder that it reached.
   claim before Files.list(path) { action.folders.has(path) or was_shown(path, true) }
