@@ -17,6 +17,7 @@ fn main() {
     with Files = Workspace.new(grants.readable(root)) {
       check_links(root)
       check_faults(root)
+      check_outputs(root)
       check_odd_names(root)
       check_large_folder(root)
     }
@@ -54,6 +55,20 @@ fn check_faults(root: Path) {
   check(fault_in("include") == UnreadableInput { path: "include/x", reason: :not_file }, "a pipe")
 }
 
+fn check_outputs(root: Path) {
+  built: Path = "{root}/built"
+  io.make_folders("{built}/out/sub")
+  for name in ["m.c", "m.o"] { io.save("{built}/{name}", name) }
+  io.save("{built}/out/sub/b.o", "b")
+  file_details.make_pipe("{built}/out/p", 0o644)
+  file_details.make_symlink(".", "{built}/out/y")
+  file_details.make_pipe("{built}/pipe", 0o644)
+  file_details.make_symlink("pipe", "{built}/to_pipe")
+  file_details.make_symlink("nothing", "{built}/broken")
+  outputs = ["m.o", "out", "pipe", "broken", "to_pipe"].map(name => "built/{name}")
+  check(inputs_of("built", outputs) == [("built/m.c", Digest.of("m.c"))], "the outputs")
+}
+
 // Two names that aren't UTF-8 mustn't become one.
 fn check_odd_names(root: Path) {
   names = [[u8(0xfe)], [u8(0xff)]].map(name => system.decode_file_name(name))
@@ -68,12 +83,15 @@ fn check_large_folder(root: Path) {
   expected = names.sorted().map(name => ("large/{name}", Digest.of(name)))
   check(inputs_of("large") == expected, "the large folder")
 
+  outputs = expected[1..].map(((path, _)) => path)
+  check(inputs_of("large", outputs) == expected[..1], "a folder that's nearly all outputs")
+
   for name in ["x", "y"] { file_details.make_symlink(".", "{root}/large/{name}") }
   check(fault_in("large") == UnreadableInput { path: "large/x/x", reason: :invalid }, "the loop")
 }
 
-fn inputs_of(folder: Text) -> List<(Text, Digest)> {
-  key = actionkeys.derive(Action.new(["cc"], "gcc", folders: [folder])).key
+fn inputs_of(folder: Text, outputs: [Text] = []) -> List<(Text, Digest)> {
+  key = actionkeys.derive(Action.new(["cc"], "gcc", outputs: outputs, folders: [folder])).key
   key.description.inputs.map(input => (input.path, input.digest))
 }
 

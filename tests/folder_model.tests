@@ -26,6 +26,18 @@ table Folder | path: Str {
   longer     | "ab"
 }
 
+// Some of these are files or folders above, and some only begin or end like one.
+table Output | path: Str {
+  top        | "a.c"
+  outer      | "a"
+  inner      | "a/b"
+  deep       | "a/b/c"
+  between    | "a/b/d"
+  sibling    | "a/c/c"
+  start      | "a-"
+  ending     | "c"
+}
+
 type Step = write(File, Bool) | remove(File)
 
 // Passes on each listing in another order.
@@ -42,23 +54,33 @@ Shuffled is Files {
   }
 }
 
-fn key_for(folders: [Folder], files: [File]) -> ActionKey {
+fn key_for(folders: [Folder], files: [File], outputs: [Output] = []) -> ActionKey {
   inputs: List<Text> = files.map(file => copy file.path)
   paths: List<Text> = folders.map(folder => copy folder.path)
-  actionkeys.derive(Action.new(["cc"], "gcc", inputs, folders: paths)).key
+  made: List<Text> = outputs.map(output => copy output.path)
+  actionkeys.derive(Action.new(["cc"], "gcc", inputs, outputs: made, folders: paths)).key
 }
 
-fn is_below(path: Str, folders: [Folder]) -> Bool {
-  folders.any(folder => folder is :whole or path.starts_with("{folder.path}/"))
+fn is_below(path: Str, folder: Str) -> Bool { folder == "." or path.starts_with("{folder}/") }
+
+// Whether a path is below some folder that doesn't pass over it.
+fn counts(path: Str, folders: [Folder], outputs: [Output]) -> Bool {
+  folders.any(folder => {
+    passed_over = outputs.filter(output => is_below(output.path, folder.path))
+    is_below(path, folder.path)
+      and not passed_over.any(output => path == output.path or is_below(path, output.path))
+  })
 }
 
-test "the key changes exactly when a file below a declared folder does" (
+test "the key changes exactly when a file that a declared folder doesn't pass over does" (
   folders: List<Folder>,
+  chosen: (Output?, Output?, Output?),
   steps: List<Step>,
   seed: u64,
 ) {
+  outputs = each([], [chosen.0, chosen.1, chosen.2].filter_map(output => output))
   for folder in Folder.all { Files.make_folder(folder.path) }
-  var model = Map<Text, Text>(), last_key = key_for(folders, [])
+  var model = Map<Text, Text>(), last_key = key_for(folders, [], outputs)
   var last_inputs = List<(Text, Digest)>()
   for step in steps {
     match step {
@@ -72,26 +94,27 @@ test "the key changes exactly when a file below a declared folder does" (
       }
     }
 
-    paths = model.keys().filter(path => is_below(path, folders)).sorted()
+    paths = model.keys().filter(path => counts(path, folders, outputs)).sorted()
     inputs = paths.map(path => (path, Digest.of(model[path])))
     reads_before = Files.paths_read.size
-    key = with Files = Shuffled { seed } { key_for(folders, []) }
+    key = with Files = Shuffled { seed } { key_for(folders, [], outputs) }
     expect key.description.inputs.map(input => (input.path, input.digest)) == inputs
     expect Files.paths_read[reads_before..] == paths
     expect (key.digest == last_key.digest) == (inputs == last_inputs)
     (last_key, last_inputs) = (key, inputs)
   }
 
-  expect Files.paths_listed.all(path => is_below("{path}/", folders))
+  expect Files.paths_listed.all(path => counts("{path}/", folders, outputs))
 }
 
-fn outcome(folders: [Folder], files: [File]) -> Text {
-  "{key_for(folders, files)}" catch UnreadableInput(e) { "{e}" }
+fn outcome(folders: [Folder], files: [File], outputs: [Output] = []) -> Text {
+  "{key_for(folders, files, outputs)}" catch UnreadableInput(e) { "{e}" }
 }
 
 test "neither my lists' order nor a folder's changes the key or the error" (
   folders: List<Folder>,
   files: List<File>,
+  chosen: List<Output>,
   bad_folders: (Folder?, Folder?),
   bad_files: (File?, File?),
   seed: u64,
@@ -105,8 +128,12 @@ test "neither my lists' order nor a folder's changes the key or the error" (
     if bad is some(file) { Files.make_unreadable(file.path, :busy) }
   }
 
-  reordered = with Files = Shuffled { seed } { outcome(folders.reversed(), files.reversed()) }
-  expect reordered == outcome(folders, files)
+  outputs = each([], chosen)
+  reordered = with Files = Shuffled { seed } {
+    outcome(folders.reversed(), files.reversed(), outputs.reversed())
+  }
+
+  expect reordered == outcome(folders, files, outputs)
 }
 
 test "of several faults, the first folder on the way down is given, and then the first file" {
