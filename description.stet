@@ -23,10 +23,13 @@ pub type Description {
 
 // Lists the folders, and then asks for the digest of each input. It stops at the first failure.
 fn describe(action: Action) -> Description {
-  claim before Files.digest(path) { action.inputs.has(path) or was_shown(path, false) }
+  claim before Files.digest(path) {
+    action.inputs.has(path) or was_found(path, false, action.outputs)
+  }
+
   claim succeeds == (listings_are_good() and digests_are_good())
   claim if succeeds {
-    describes(result, action) and listed_all_below(action.folders)
+    describes(result, action) and listed_all_below(action.folders, action.outputs)
   }
 
   claim if succeeds { has_just_the_inputs(result, action) }
@@ -57,17 +60,17 @@ fn describe(action: Action) -> Description {
 fn input_paths(action: Action) -> List<Text> {
   claim succeeds == listings_are_good()
   claim if succeeds { is_ascending(result) and result.all(path => is_clean(path)) }
-  claim if succeeds { listed_all_below(action.folders) }
+  claim if succeeds { listed_all_below(action.folders, action.outputs) }
   claim if succeeds {
     every path: Text {
-      result.has(path) == (action.inputs.has(path) or was_shown(path, false))
+      result.has(path) == (action.inputs.has(path) or was_found(path, false, action.outputs))
     }
   }
 
   claim if succeeds and action.folders.size == 0 { result == action.inputs }
 
   if action.folders.is_empty() { return action.inputs }
-  sorted_set(action.inputs + files_below(action.folders, Set.of(action.outputs)))
+  sorted_set(action.inputs + files_below(action.folders, action.outputs))
 }
 
 // Whether a description has all that was declared, and nothing else. With folders, its inputs
@@ -82,11 +85,11 @@ spec fn describes(description: Description, action: Action) -> Bool {
     and description.escapes == action.escapes
 }
 
-// Whether a description's inputs are the declared files and those that the listings showed.
+// Whether a description's inputs are the declared files and those that the listings found.
 spec fn has_just_the_inputs(description: Description, action: Action) -> Bool {
   paths = description.inputs.map(input => input.path)
   every path: Text {
-    paths.has(path) == (action.inputs.has(path) or was_shown(path, false))
+    paths.has(path) == (action.inputs.has(path) or was_found(path, false, action.outputs))
   }
 }
 

@@ -8,10 +8,10 @@ part of actionkeys
 //
 // It passes over each entry that's one of the outputs, and so never comes to what's inside one. A
 // declared folder isn't an entry, so it's listed even if it is an output or lies inside one.
-fn files_below(folders: [Text], outputs: Set<Text>) -> List<Text> {
+fn files_below(folders: [Text], outputs: [Text]) -> List<Text> {
   proved require folders.all(path => is_clean(path))
 
-  claim before Files.list(path) { folders.has(path) or was_shown(path, true) }
+  claim before Files.list(path) { folders.has(path) or was_found(path, true, outputs) }
   claim before Files.list(path) { not was_listed(path) and listings_are_good() }
   claim succeeds == listings_are_good()
   claim if fails UnreadableInput(e) {
@@ -20,29 +20,31 @@ fn files_below(folders: [Text], outputs: Set<Text>) -> List<Text> {
 
   claim if folders.size == 0 { Files.list never called }
   claim if succeeds {
-    listed_all_below(folders) and result.all(path => is_clean(path))
+    listed_all_below(folders, outputs) and result.all(path => is_clean(path))
   }
 
   claim if succeeds {
-    every path: Text { result.has(path) == was_shown(path, false) }
+    every path: Text { result.has(path) == was_found(path, false, outputs) }
   }
 
+  passed_over = Set.of(outputs)
   var files = List<Text>(), listed = Set<Text>(), waiting = folders.reversed()
   while waiting.pop() is some(folder) {
     invariant listings_are_good()
     invariant if folders.size == 0 { waiting.size == 0 and Files.list never called }
     invariant files.all(path => is_clean(path)) and waiting.all(path => is_clean(path))
     invariant every path: Text { listed.has(path) == was_listed(path) }
-    invariant every path: Text { files.has(path) == was_shown(path, false) }
+    invariant every path: Text { files.has(path) == was_found(path, false, outputs) }
     invariant every path: Text {
-      (listed.has(path) or waiting.has(path)) == (folders.has(path) or was_shown(path, true))
+      (listed.has(path) or waiting.has(path))
+        == (folders.has(path) or was_found(path, true, outputs))
     }
 
     if listed.has(folder) { continue }
     listed.add(folder)
     entries = read_entries(folder)
-    files.append(paths_of(folder, entries, outputs, are_folders: false))
-    waiting.append(paths_of(folder, entries, outputs, are_folders: true).sorted().reversed())
+    files.append(paths_of(folder, entries, passed_over, are_folders: false))
+    waiting.append(paths_of(folder, entries, passed_over, are_folders: true).sorted().reversed())
   }
 
   files
@@ -53,7 +55,7 @@ fn paths_of(folder: Str, entries: [Entry], outputs: Set<Text>, are_folders: Bool
 
   claim result.all(path => is_clean(path))
   claim every path: Text {
-    result.has(path) == shows(folder, entries, path, are_folders)
+    result.has(path) == (shows(folder, entries, path, are_folders) and not outputs.has(path))
   }
 
   wanted = entries.filter(entry => entry.is_folder == are_folders)

@@ -48,14 +48,21 @@ pub type Plan { pub readonly key: ActionKey, pub readonly environment: List<Vari
 // Reads an action's declared inputs and what's below its folders, and derives its key. A folder
 // passes over the action's own outputs.
 pub fn derive(action: Action) -> Plan fails UnreadableInput uses Files {
-  // It only asks about what was declared, or was shown by the listing of a folder that it reached.
-  claim before Files.list(path) { action.folders.has(path) or was_shown(path, true) }
-  claim before Files.digest(path) { action.inputs.has(path) or was_shown(path, false) }
+  // It only asks about what was declared, or was shown by the listing of a folder that it reached
+  // and isn't an output.
+  claim before Files.list(path) {
+    action.folders.has(path) or was_found(path, true, action.outputs)
+  }
+
+  claim before Files.digest(path) {
+    action.inputs.has(path) or was_found(path, false, action.outputs)
+  }
+
   claim if action.folders.size == 0 { Files.list never called }
 
-  // It lists each folder once, and skips no folder or file.
+  // It lists each folder once, and skips no other folder or file.
   claim before Files.list(path) { not was_listed(path) }
-  claim if succeeds { listed_all_below(action.folders) }
+  claim if succeeds { listed_all_below(action.folders, action.outputs) }
   claim if succeeds { has_just_the_inputs(result.key.description, action) }
 
   // It asks for each input once and in order, stops at one that can't be read, and names that one.

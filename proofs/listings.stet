@@ -49,15 +49,20 @@ spec fn was_shown(path: [u8], is_folder: Bool) -> Bool {
   }
 }
 
+// Whether a listing has shown it, and it isn't one of the outputs.
+spec fn was_found(path: Text, is_folder: Bool, outputs: [Text]) -> Bool {
+  was_shown(path, is_folder) and not outputs.has(path)
+}
+
 spec fn shows(folder: [u8], entries: [Entry], path: [u8], is_folder: Bool) -> Bool {
   any entry in entries {
     entry.is_folder == is_folder and path == child_of(folder, entry.name)
   }
 }
 
-// Whether the folders that were listed are just the declared ones and all that are below them.
-spec fn listed_all_below(folders: [Text]) -> Bool {
+// Whether the folders that were listed are just the declared ones and all that were found below.
+spec fn listed_all_below(folders: [Text], outputs: [Text]) -> Bool {
   every path: Text {
-    was_listed(path) == (folders.has(path) or was_shown(path, true))
+    was_listed(path) == (folders.has(path) or was_found(path, true, outputs))
   }
 }
