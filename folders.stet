@@ -9,10 +9,12 @@ part of actionkeys
 // It passes over each entry that's one of the outputs, and so never comes to what's inside one. A
 // declared folder isn't an entry, so it's listed even if it is an output or lies inside one.
 fn files_below(folders: [Text], outputs: [Text]) -> List<Text> {
-  proved require folders.all(path => is_clean(path))
+  proved require folders.all(path => is_clean(path)) and outputs.all(path => path != "")
 
   claim before Files.list(path) { folders.has(path) or was_found(path, true, outputs) }
   claim before Files.list(path) { not was_listed(path) and listings_are_good() }
+  claim before Files.list(path) { keeps_out_of(outputs, path, folders) }
+  claim if succeeds { result.all(path => keeps_out_of(outputs, path, folders)) }
   claim succeeds == listings_are_good()
   claim if fails UnreadableInput(e) {
     last Files.list(path) returned answer and path == e.path and not is_listing(answer)
@@ -33,6 +35,8 @@ fn files_below(folders: [Text], outputs: [Text]) -> List<Text> {
     invariant listings_are_good()
     invariant if folders.size == 0 { waiting.size == 0 and Files.list never called }
     invariant files.all(path => is_clean(path)) and waiting.all(path => is_clean(path))
+    invariant files.all(path => keeps_out_of(outputs, path, folders))
+    invariant waiting.all(path => keeps_out_of(outputs, path, folders))
     invariant every path: Text { listed.has(path) == was_listed(path) }
     invariant every path: Text { files.has(path) == was_found(path, false, outputs) }
     invariant every path: Text {
@@ -43,6 +47,7 @@ fn files_below(folders: [Text], outputs: [Text]) -> List<Text> {
     if listed.has(folder) { continue }
     listed.add(folder)
     entries = read_entries(folder)
+    proof entries_keep_out(outputs, folder, entries, folders)
     files.append(paths_of(folder, entries, passed_over, are_folders: false))
     waiting.append(paths_of(folder, entries, passed_over, are_folders: true).sorted().reversed())
   }

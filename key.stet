@@ -60,6 +60,12 @@ pub fn derive(action: Action) -> Plan fails UnreadableInput uses Files {
 
   claim if action.folders.size == 0 { Files.list never called }
 
+  // What a build leaves in an output, however deep, is never listed or read for a folder above it.
+  claim before Files.list(path) { keeps_out_of(action.outputs, path, action.folders) }
+  claim before Files.digest(path) {
+    action.inputs.has(path) or keeps_out_of(action.outputs, path, action.folders)
+  }
+
   // It lists each folder once, and skips no other folder or file.
   claim before Files.list(path) { not was_listed(path) }
   claim if succeeds { listed_all_below(action.folders, action.outputs) }
