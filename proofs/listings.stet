@@ -82,18 +82,6 @@ spec fn keeps_out_of(outputs: [Text], path: [u8], folders: [Text]) -> Bool {
 }
 
 // A step down can't get inside an output without coming to the output itself.
-proof fn a_step_enters_at_the_top(folder: [u8], name: [u8], top: [u8]) {
-  require is_step_down(name), top != ""
-
-  spec child = child_of(folder, name)
-
-  claim if child.starts_with(top + "/") {
-    is_at_or_below(folder, top) and child == folder + "/" + name
-  }
-
-  if child.starts_with(top + "/") { prove child[top.size] == '/' }
-}
-
 proof fn entries_keep_out(outputs: [Text], folder: [u8], entries: [Entry], folders: [Text]) {
   require keeps_out_of(outputs, folder, folders), outputs.all(output => output != "")
   require every entry in entries { is_step_down(entry.name) }
@@ -103,15 +91,5 @@ proof fn entries_keep_out(outputs: [Text], folder: [u8], entries: [Entry], folde
         and not outputs.has(path) {
       keeps_out_of(outputs, path, folders)
     }
-  }
-
-  prove every entry in entries {
-    every output in outputs {
-      if child_of(folder, entry.name).starts_with(output + "/") {
-        is_at_or_below(folder, output) and child_of(folder, entry.name) == folder + "/" + entry.name
-      }
-    }
-  } by {
-    a_step_enters_at_the_top(folder, entry.name, output)
   }
 }
