@@ -26,7 +26,7 @@ fn main() {
 }
 ```
 
-The package runs nothing, so a key is only sound if you run the action with `plan.environment` and no other variables, let it read only its declared inputs and folders, and don't change those until it ends. [demo/main.stet](demo/main.stet) is a whole build tool in miniature, and `stet run demo/main.stet` builds and runs it.
+The package runs nothing, so a key is only sound if you run the action with `plan.environment` and no other variables, let it read only its declared inputs and folders, and don't change those until it ends. What a folder [passes over](#outputs-in-a-folder) isn't in the key, so the action mustn't read what an earlier run left there. [demo/main.stet](demo/main.stet) is a whole build tool in miniature, and `stet run demo/main.stet` builds and runs it.
 
 | Call | What it does |
 |-|-|
@@ -43,9 +43,17 @@ The package runs nothing, so a key is only sound if you run the action with `pla
 
 No list of files can notice a new header that shadows one of them. So declare the folders that the compiler searches, as in `Action.new(…, folders: ["include", "third"])`. The folder `.` is the whole workspace.
 
-The folders are in the key, even empty ones, and in `key.description.folders`. Every file below one, at any depth, becomes an input in `key.description.inputs`, even a hidden file or one of the action's outputs. Changes print as in `the folder include was added` and `the input include/config.h was added`. An action with no folders has the key and the encoding that it had before there were any.
+The folders are in the key, even empty ones, and in `key.description.folders`. Every file below one, at any depth, becomes an input in `key.description.inputs`, even a hidden file, unless the folder passes over it as an output. Changes print as in `the folder include was added` and `the input include/config.h was added`. An action with no folders has the key and the encoding that it had before there were any.
 
-`Workspace` follows a folder's path as it does a file's. A link below the folder counts as what it leads to, under its own name. Nothing is skipped, so there's no key if the folder holds a pipe, or a link that leads nowhere, out of the workspace or round in a loop.
+`Workspace` follows a folder's path as it does a file's. A link below the folder counts as what it leads to, under its own name. Nothing but an output is skipped, so there's no key if the rest of the folder holds a pipe, or a link that leads nowhere, out of the workspace or round in a loop.
+
+### Outputs in a folder
+
+A folder passes over any of the action's own outputs that lies below it, as if it weren't there, so you can compile in place with the folder `.` and the output `m.o`. If the output is a folder, all that's in it goes with it. None of that is listed or read for the folder, so a pipe or a broken link there does no harm. The outputs' paths are still in the key.
+
+This goes by the cleaned paths, and by whole parts of them. The output `out` doesn't cover `out2`, and `m.o` doesn't cover `src/m.o`.
+
+What you declare yourself still counts: an input that's also an output, or a folder that is an output or lies inside one. So if an action updates an earlier output, as `ar` does, either remove that before the run, or declare it as an input too.
 
 ## Your own reader
 
@@ -68,7 +76,7 @@ pub Index is Files {
 }
 ```
 
-`list` gives all the entries of one folder, in any order, and `derive` goes on to list the subfolders. An entry's name is a single part of a path. If it's empty, `.` or `..`, or holds a `/`, the folder fails as `invalid`. If your reader follows links, it has to fail on a loop, or `derive` won't end. One that has no listings can answer `:failed(:unsupported)`, since `list` is never called for an action with no folders.
+`list` gives all the entries of one folder, in any order, and `derive` leaves out the outputs and goes on to list the subfolders. An entry's name is a single part of a path. If it's empty, `.` or `..`, or holds a `/`, the folder fails as `invalid`. If your reader follows links, it has to fail on a loop, or `derive` won't end. One that has no listings can answer `:failed(:unsupported)`, since `list` is never called for an action with no folders.
 
 ## Undeclared variables
 
@@ -104,6 +112,7 @@ A fake folder exists if a file is below it, or after `Files.make_folder(path)`, 
 ## Limits
 
 - A subfolder counts only through its files, so adding or removing an empty one doesn't change the key. If one matters, declare it too.
+- An output is only passed over under its own name. A file that's found under another name, through a link or a `..`, still counts under that name. So with the output `include/m.o`, a link `l.o` to it is an input, and so is `src/../include/m.o` in the folder `src/../include`. While the output is missing, such a link leads nowhere, and there's no key.
 - A file's executable bit isn't in the key. A tool that needs it can work it into the digests of its own `Files` provider.
 - An escaped variable's value isn't in the key, so even a local cache can give a stale output after that value changes. To prevent that, declare the variable.
 - An input that changes during a build isn't noticed. Derive the key again after the run, and store the output only if it's the same.
@@ -115,11 +124,12 @@ A fake folder exists if a file is below it, or after `Files.make_folder(path)`, 
 - `Action.new` fails exactly when there's a bad name, a variable with two values or an output that doesn't end in a name. The error is for the first of those kinds, and gives the first culprit in byte order, as it was declared. `allow_undeclared` fails exactly when the name is bad or declared, and then changes nothing.
 - Cleaning a path drops only its empty and `.` parts. It keeps every other part in order, including each `..`, and whether the path is absolute. Two paths clean to the same text exactly when they agree in those.
 - A description has everything that was declared, with the digests that `Files` gave, and any change to a description changes its encoding.
-- A description's inputs are exactly the declared files, and the files that `Files` listed in a declared folder or in any subfolder below it, in byte order with no repeats. A found file's path leads to its folder, and then takes one step down.
+- A description's inputs are exactly the declared files, and the files that `Files` listed in a declared folder or in any subfolder below it, in byte order with no repeats. An entry is left out exactly when its path is one of the outputs, and a subfolder that's left out isn't entered. A found file's path leads to its folder, and then takes one step down.
+- `Files` is never asked about an output or a path inside one, unless that's a declared input, or is at or below a declared folder that is the output or lies inside it.
 - Decoding an encoding gives back the same description. The decoder accepts no other bytes, always ends and never panics. What it accepts, some action could give: the lists are in order, the paths are clean, each output ends in a name, and no name is bad, or both declared and escaped.
 - Every key's digest is the SHA-256 of its own description's encoding, and it's shareable exactly when no variable was escaped. Its text has the whole digest, and begins with `unsound-` exactly when it isn't shareable.
 - A plan's environment has every declared variable, and each escaped one that's set, with the value that it was last given, even an empty one. It has nothing else, and no name twice. Joined to its value with `=`, each name sets just that variable, so none is set twice. The declared ones come first, and each group is in order of name.
-- `Files` is asked only about the declared files and folders, and what its listings show below those folders. No folder is listed twice, and none at all if the action has none. There's a key exactly when every answer is a digest or a listing of valid names, and then each input was asked for once, in order. Otherwise the asking stops at the path that the failure names.
+- `Files` is asked only about the declared files and folders, and what its listings show below those folders, other than outputs. No folder is listed twice, and none at all if the action has none. There's a key exactly when every answer is a digest or a listing of valid names, and then each input was asked for once, in order. Otherwise the asking stops at the path that the failure names.
 - Unless it refuses a path, `Workspace` makes one read, and gives a digest exactly when that read succeeds. A path with no `..` is read as it is. One with a `..` is read exactly when it's clean and relative, never climbs above the folder, and each step that was looked at is a real folder. What's read then leads to the same place as the path that was asked for, whatever links are on the way.
 - To list a folder, `Workspace` follows its path by the same rules, lists nothing else and reads no byte of any file. If it gives a listing, that has every name that its handle gave.
 - The change that's named really happened, and nothing before it changed. None is named only if the descriptions are the same, so one always is if the digests differ.
@@ -131,7 +141,8 @@ These are only tested:
 - That a cleaned path names the same file on a real system, and that `Workspace` stays in its folder. [test/real_folder.stet](test/real_folder.stet) tries some 37,000 short paths on a folder with links, and checks each digest or reason against what the system does.
 - That the order of a folder's entries doesn't change which error you get. [tests/folder_model.tests](tests/folder_model.tests) shuffles them.
 - Which entries `Workspace` calls folders, and that it follows links, refuses a loop promptly, refuses a handle that hides files, and lists any other folder. [test/real_tree.stet](test/real_tree.stet) tries links, loops and 50,000 files on a real disk. It isn't proved that the walk ends.
-- That an action with no folders has the key that it had before there were any.
+- That an action with no folders has the key that it had before there were any, and that one with no output in its folders has the key that it had before outputs were passed over.
+- That what's at an output's path can't spoil `Workspace`'s listing of the folder that holds it. [tests/outputs.tests](tests/outputs.tests) tries pipes and links there.
 - That `Workspace` hashes a file's whole contents, unaltered.
 - Which variable an `AlreadyDeclared` names, the reason in an `UnreadableInput`, which `DecodeError` is given, the text of explanations and errors, and the fake files.
 
