@@ -66,7 +66,7 @@ pub fn derive(action: Action) -> Plan fails UnreadableInput uses Files {
     action.inputs.has(path) or keeps_out_of(action.outputs, path, action.folders)
   }
 
-  // It lists each folder once, and skips no other folder or file.
+  // It lists each folder once, and skips no folder or file but an output.
   claim before Files.list(path) { not was_listed(path) }
   claim if succeeds { listed_all_below(action.folders, action.outputs) }
   claim if succeeds { has_just_the_inputs(result.key.description, action) }
