@@ -120,19 +120,33 @@ A fake folder exists if a file is below it, or after `Files.make_folder(path)`, 
 
 ## What's proved
 
-- The order of the inputs, folders, variables and outputs makes no difference to an action, to the error if it's refused, or to its key if the same files are found with the same digests. Two actions are equal exactly when they declare the same things, and escape the same names with the same values.
-- `Action.new` fails exactly when there's a bad name, a variable with two values or an output that doesn't end in a name. The error is for the first of those kinds, and gives the first culprit in byte order, as it was declared. `allow_undeclared` fails exactly when the name is bad or declared, and then changes nothing.
-- Cleaning a path drops only its empty and `.` parts. It keeps every other part in order, including each `..`, and whether the path is absolute. Two paths clean to the same text exactly when they agree in those.
-- A description has everything that was declared, with the digests that `Files` gave, and any change to a description changes its encoding.
-- A description's inputs are exactly the declared files, and the files that `Files` listed in a declared folder or in any subfolder below it, in byte order with no repeats. An entry is left out exactly when its path is one of the outputs, and a subfolder that's left out isn't entered. A found file's path leads to its folder, and then takes one step down.
-- `Files` is never asked about an output or a path inside one, unless that's a declared input, or is at or below a declared folder that is the output or lies inside it.
-- Decoding an encoding gives back the same description. The decoder accepts no other bytes, always ends and never panics. What it accepts, some action could give: the lists are in order, the paths are clean, each output ends in a name, and no name is bad, or both declared and escaped.
-- Every key's digest is the SHA-256 of its own description's encoding, and it's shareable exactly when no variable was escaped. Its text has the whole digest, and begins with `unsound-` exactly when it isn't shareable.
-- A plan's environment has every declared variable, and each escaped one that's set, with the value that it was last given, even an empty one. It has nothing else, and no name twice. Joined to its value with `=`, each name sets just that variable, so none is set twice. The declared ones come first, and each group is in order of name.
-- `Files` is asked only about the declared files and folders, and what its listings show below those folders, other than outputs. No folder is listed twice, and none at all if the action has none. There's a key exactly when every answer is a digest or a listing of valid names, and then each input was asked for once, in order. Otherwise the asking stops at the path that the failure names.
-- Unless it refuses a path, `Workspace` makes one read, and gives a digest exactly when that read succeeds. A path with no `..` is read as it is. One with a `..` is read exactly when it's clean and relative, never climbs above the folder, and each step that was looked at is a real folder. What's read then leads to the same place as the path that was asked for, whatever links are on the way.
-- To list a folder, `Workspace` follows its path by the same rules, lists nothing else and reads no byte of any file. If it gives a listing, that has every name that its handle gave.
-- The change that's named really happened, and nothing before it changed. None is named only if the descriptions are the same, so one always is if the digests differ.
+Declaring an action:
+- The order of the inputs, folders, variables and outputs makes no difference to an action, or to the error from `Action.new`. Nor does it change the key, if the same files are found with the same digests.
+- Two actions are equal exactly when they declare the same things, and escape the same names with the same values.
+- `Action.new` fails exactly when there's a bad name, a variable with two values or an output that doesn't end in a name. It checks in that order, and gives the first culprit in byte order, as you wrote it.
+- `allow_undeclared` fails exactly when the name is bad or already declared, and then changes nothing.
+- Cleaning a path drops only its empty and `.` parts. Each `..` stays, and an absolute path stays absolute. Two paths clean to the same text exactly when they differ only in what's dropped.
+
+Deriving a key. These rules are about what `derive` asks `Files`, and what it does with the answers. They go by how a cleaned path is spelled, and not by which file it leads to. They don't say that the answers are true, or what a provider touches to get them.
+- A description has everything that you declared, with the digests that `Files` gave.
+- Its inputs are exactly the files that you declared and those that `Files` listed below your folders, at any depth, apart from what's passed over. They're in byte order, with no repeats.
+- A folder passes over an entry exactly when its path is one of the outputs. `Files` isn't asked about that path or anything inside it, unless you declared it as an input or a folder, or it's below a declared folder that is the output or lies inside it.
+- `Files` is asked about nothing but the inputs, your folders and their subfolders. No folder is listed twice, and none at all if the action has none.
+- There's a key exactly when every answer is a digest or a listing of valid names. Then each input was asked for once, in order. Otherwise the asking stops at the path that the error names.
+
+Keys, plans and stored descriptions:
+- Any change to a description changes its encoding, and a key's digest is the SHA-256 of that encoding.
+- A key is shareable exactly when no variable was escaped. Its text has the whole digest, and begins with `unsound-` exactly when it isn't shareable.
+- A plan's environment has the declared variables, and then the escaped ones that are set, each group in order of name. It has nothing else. An escaped variable has the value that it was last given, even an empty one.
+- If you pass each variable as its own `name=value` entry, none is set twice.
+- Decoding an encoding gives back the same description. The decoder accepts only bytes that some action could give, always ends and never panics.
+- The change that `first_change_since` names really happened, and no earlier field changed. It names none only if the descriptions are the same.
+
+`Workspace`:
+- To get a digest, it reads one file, unless it refuses the path. It gives a digest exactly when that read succeeds.
+- A path with no `..` is read as it is. One with a `..` is read exactly when it's clean and relative, never climbs above the workspace, and the steps that `Workspace` checks are real folders. The file that's read is then the one that the path leads to, whatever links are on the way.
+- To list a folder, it follows the path by the same rules, and lists no other folder. If it gives a listing, that has every name that its `grants` handle gave.
+- A listing reads no byte of any file. It does open what each link in the folder leads to, even if the link is an output, and that can break a program that's waiting to write to a pipe there.
 
 ## Where the proofs stop
 
@@ -140,7 +154,7 @@ These are only tested:
 - That `allow_undeclared` is a marked call which a program can ban, and that a program can't change the fields of an action, a description, a key or a plan. The compiler enforces both, and [test/importers.sh](test/importers.sh) checks that it still does. It also fails if another public function handles an action or a plan, since that could be a second way to escape.
 - That a cleaned path names the same file on a real system, and that `Workspace` stays in its folder. [test/real_folder.stet](test/real_folder.stet) tries some 37,000 short paths on a folder with links, and checks each digest or reason against what the system does.
 - That the order of a folder's entries doesn't change which error you get. [tests/folder_model.tests](tests/folder_model.tests) shuffles them.
-- Which entries `Workspace` calls folders, and that it follows links, refuses a loop promptly, refuses a handle that hides files, and lists any other folder. [test/real_tree.stet](test/real_tree.stet) tries links, loops and 50,000 files on a real disk. It isn't proved that the walk ends.
+- Which entries `Workspace` calls folders, and that it follows links, refuses a loop promptly, refuses a handle from `grants.readable_files`, and lists any other folder. [test/real_tree.stet](test/real_tree.stet) tries links, loops and 50,000 files on a real disk. Nothing is proved about how long the walk takes, or that it ends. Where many links lead to the same folders, a key or a loop's error can take minutes, as [REVIEWS.md](REVIEWS.md) shows.
 - That an action with no folders has the key that it had before there were any, and that one with no output in its folders has the key that it had before outputs were passed over.
 - That what's at an output's path can't spoil `Workspace`'s listing of the folder that holds it. [tests/outputs.tests](tests/outputs.tests) tries pipes and links there.
 - That `Workspace` hashes a file's whole contents, unaltered.
