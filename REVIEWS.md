@@ -53,3 +53,40 @@ In the fake files:
 - 100 tasks that derive at once on a real disk, an encoding that's cut short, a million arguments and variables (0.4 s), and 5,000 escapes (0.3 s).
 
 I ran as root, so I didn't try files that the system's permissions deny.
+
+## 2027-01-07, again, at c929d32
+
+One new bug, which gives a wrong key. The code hasn't changed since the review above, so its three bugs are still open.
+
+### Bugs
+
+**4. An empty name in the list for `grants.readable_files` gives a shareable key that misses files in a declared folder.**
+- *Input:* the workspace has `m.c`, which includes `<config.h>`, the file `third/config.h` and the empty folder `include`. The action has the input `m.c`, and the folders `include` and `third`. Derive through `Workspace.new(grants.readable_files(root, names, 1000))`, where `names` is `m.c`, `include`, `third`, `third/config.h` and `""`. That's what `split('\n')` gives for a list of files that ends in a newline. Then add an `include/config.h` with other contents, and derive again.
+- *Right answer:* no key, with the reason `denied`, as there is without the `""`. NOTES.md says that with `grants.readable_files`, an action with a folder gets no key. Its rule 12 says that adding a file below a declared folder changes the encoding, or leaves no key.
+- *What it did:* gave the same shareable key both times, with no warning, though `gcc -Iinclude -Ithird -c m.c` gave two different object files. It's also the key that `grants.readable` gave before the header was added, so a shared cache could hand the wrong object to a tool whose own handle is sound.
+- *A shorter input:* with the names `m.c` and `""`, the folder `.` gives a key whose only input is `m.c`, whatever else is there.
+
+### For the owner to decide
+
+I saw each of these happen, and the review above doesn't list them.
+
+The same shareable key for a different result. README.md's limits give neither:
+- **Where the workspace is.** Two copies of a workspace have one key, but `gcc -g -c m.c` writes the folder's path into `m.o`. So a shared cache gives a debug build that points to someone else's sources.
+- **A file's time.** After `touch`, the key is the same, though a source that uses `__TIMESTAMP__` gives another object file.
+
+A clean build that doesn't get into the cache:
+- **Two actions that compile in place.** A folder passes over only its own action's outputs. With the folder `.`, writing `b.o` changes the key of the action whose output is `a.o`. So if both run at once, the check after the run that README.md advises can throw a good `a.o` away.
+
+No key for an ordinary setup:
+- **A search folder that doesn't exist yet.** `gcc -Igen` accepts a missing `gen`, but the folder `gen` gives `missing`, as its ticket asks. Leaving it undeclared would miss a header that appears there later, so a tool has to make the folder first. README.md doesn't say so.
+- **A tool that has only a `grants.Writable`** can't use `Workspace`, since `Workspace.new(handle.readable)` doesn't compile. A package can't make a second handle for itself, so its caller has to pass two.
+
+### What I tried that was right
+
+- Real permissions, in a process that couldn't override them: folders with the modes 000, 100 and 400, an unreadable file, and an unreadable output. Nothing was left out of a key, and each reason was as NOTES.md says.
+- 1,000 keys while an output kept turning into a file, a folder, a looping link and a pipe, which were all the same. 40,000 reads while a folder kept being swapped for a link out of the workspace, none of which gave the outside file's digest.
+- Links that lead out by way of a sibling with a longer name, another link, /proc or a device. Names that look like temporary files, and paths with a NUL or with the characters that stand for bytes that aren't UTF-8.
+- A deadline of 100 ms, which stopped an 8 GB read on time, and a listing of 50,000 links after 1.1 s. 2,000 tasks with 256 open files allowed, where each got the same key or `too_many`.
+- 50,000 files in as many subfolders take 1 s, or 4 s if each subfolder is a link. That's about four times as long as declaring them one by one. 50,000 declared folders take 1 s, and the fake files serve 50,000 files.
+- From a program that imports the package, eleven ways to forge or change an action, a description, a key or a plan, none of which compiles. README.md's first program passes `stet release`, and runs.
+- Explanations of paths with spaces, quotes, control characters and over 1,000 bytes.
