@@ -34,3 +34,14 @@ test "odd names on the list don't grant the whole workspace, or spoil a key with
     == "d7796f5c81bfebe047da45b3657c70bb7b48aadd18c44fa05ba99ee2adf9511b"
   expect key_for(granted, ["."]) fails UnreadableInput { path: ".", reason: :denied }
 }
+
+// A listing would leave out a file that's added later, even if all of today's are granted.
+test "whatever is on the list, no folder gets a key and a granted file does" (others: List<Text>) {
+  known: List<Text> = each(["m.c"], ["m.c", ".", "include", "third", "third/config.h"])
+  granted = others + known
+  folder: Text = each(".", "include", "third", "third/..")
+  expect key_for(granted, [folder]) fails UnreadableInput(e)
+    and e.path == folder
+    and e.reason == :denied
+  expect key_for(granted, []).is_shareable()
+}
