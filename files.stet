@@ -31,9 +31,20 @@ pub port Files {
 // Reads the files below one folder, a piece at a time, so their size doesn't matter. It refuses an
 // absolute path, a link that leads out of the folder, and a ".." that steps back out of a link or
 // climbs above the folder.
-pub type Workspace { root: grants.Readable }
+pub type Workspace { root: grants.Readable, hides_names: Bool }
 
-pub fn Workspace.new(take root: grants.Readable) -> Workspace { Workspace { root } }
+pub fn Workspace.new(take root: grants.Readable) -> Workspace uses files.read {
+  hides_names = is_restricted(edit root)
+  Workspace { root, hides_names }
+}
+
+// A handle from `grants.readable_files` lists only the names that it was given, so a new file would
+// go unnoticed. Whatever those are, it denies every `open`. Other handles call "." invalid there,
+// so neither kind touches the disk.
+fn is_restricted(edit root: grants.Readable) -> Bool {
+  _ = root.open(".") catch e { return e.reason is not :invalid }
+  true
+}
 
 pub Workspace is Files {
   fn digest(self, path: Str) -> Files.digest uses files.read {
@@ -74,20 +85,13 @@ pub Workspace is Files {
     }
 
     folder = @resolve(path) catch reason { return :failed(reason) }
-    if @hides_names() { return :failed(:denied) }
+    if @hides_names { return :failed(:denied) }
     if @closes_loop(folder) { return :failed(:invalid) }
 
     // `root.list` would leave out a name that it can't look up.
     names = @root.list_names(folder) catch e { return :failed(e.reason) }
     :found(names.map(name => Entry { name, is_folder: @is_folder(path_in(folder, name)) }))
   }
-}
-
-// A handle from `grants.readable_files` lists only the names that it was given, so a new file would
-// go unnoticed. It denies every other name, even the empty one, which other handles call invalid.
-fn Workspace.hides_names(self) -> Bool {
-  _ = @root.stat("") catch e { return e.reason is not :invalid }
-  true
 }
 
 // What can't be looked up or followed counts as a file, so that reading it gives the reason. But a
