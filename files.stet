@@ -75,6 +75,10 @@ pub Workspace is Files {
     ]
 
     claim before grants.Readable.read_bytes_at(_, _, _, size) { size == 0 }
+
+    // Any entry may be an output, and even opening a pipe disturbs its writer.
+    claim before grants.Readable.read_bytes_at(_, name, _, _) { was_seen_to_be_no_pipe(name) }
+
     claim before grants.Readable.list_names(_, name) {
       any Workspace.resolve(_, asked) returned resolved { asked == path and name == resolved }
     }
