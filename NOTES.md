@@ -16,6 +16,7 @@ None.
 10. The digest that `Workspace` gives is that of the file that the system would open at the declared path, and never of one outside its folder.
 11. A declared folder passes over each of the action's outputs that lies below it, and all that's in that output. What it passes over isn't listed or read for it, and doesn't affect the key by being there, by being missing or by what it holds.
 12. Adding, removing, renaming or editing any other file below a declared folder changes the canonical encoding, or leaves me with no key, however I granted access.
+13. Deriving a key never disturbs what a folder passes over.
 
 ## Other rules that a user would notice
 - Paths and names are compared byte by byte, so case and Unicode form matter. Only `/` separates the parts of a path.
@@ -27,7 +28,8 @@ None.
 - A file that's reached under two names, through a link or a `..`, is two inputs.
 - An output that's declared as an input too is still an input. A declared folder that is an output, or lies inside one, still gives its files, even if another declared folder passes over them.
 - A folder on the way to an output isn't passed over. With the output `out/m.o`, there's no key if `out` can't be listed.
-- When `Workspace` lists a folder, it looks at what kind of thing each entry is, even an output, and follows a link to see. It reads no byte of it, and what it sees of an output makes no difference.
+- When `Workspace` lists a folder, it looks at what kind of thing each entry is, even an output, and follows a link to see. It opens no file or pipe to do so, and what it sees of an output makes no difference.
+- A link whose path is within two bytes of the longest that the system takes counts as a file, since no name fits below it. If it leads to a folder, even an empty one, it fails as `is_folder`.
 - `derive` lists every folder before it reads any file, so a folder that can't be listed is reported first. It takes the declared folders in byte order, and finishes each, with its subfolders in byte order, before the next. It lists each once.
 - With `grants.readable_files`, an action with a folder gets no key, whatever is on the list, since a listing would leave out the files that aren't granted. The reason is `denied`.
 - `Workspace` can't read the hidden file that an unfinished `io.save` leaves, so a folder that holds one fails as `invalid`, with that file's path.

@@ -102,16 +102,30 @@ pub Workspace is Files {
 // path that's too long, or has too many links, counts as a folder. Listing that ends the walk at
 // once, where it would otherwise try every way through a long loop before anything was read.
 fn Workspace.is_folder(self, path: Str) -> Bool {
-  {
-    stat = @root.stat(path) else return false
-    if stat.kind is not :link { return stat.kind is :folder }
+  stat = (@root.stat(path) catch e { return e.reason is :invalid }) else return false
+  if stat.kind is :link { @leads_to_folder(path) } else { stat.kind is :folder }
+}
 
-    // `stat` doesn't follow a link. A read of no bytes does, and costs far less than a listing.
-    _ = @root.read_bytes_at(path, 0, 0)
-    false
-  } catch e {
-    e.reason is :is_folder | :invalid
+// `stat` doesn't follow a link, but it has to if it's asked for a name below one. That opens
+// nothing, and fails with `not_folder` if the link leads to a file or a pipe.
+fn Workspace.leads_to_folder(self, link: Str) -> Bool {
+  _ = @root.stat("{link}/x") catch e {
+    // If there's no room in the path for any name below it, the link is only of use as a file.
+    if e.reason is :invalid { return @fits("xx{link}") }
+    if e.reason is not :denied { return false }
+    none
   }
+
+  // It leads to a folder, nowhere, or out of our reach. A read of no bytes says which, and unlike a
+  // listing it doesn't look inside what may be an output.
+  _ = @root.read_bytes_at(link, 0, 0) catch e { return e.reason is :is_folder | :invalid }
+  false
+}
+
+// Whether the system takes a path of this length, counting the workspace's own.
+fn Workspace.fits(self, path: Str) -> Bool {
+  _ = @root.stat(path) catch e { return e.reason is not :invalid }
+  true
 }
 
 // Whether a path ends in a link that it has been through already, and could go round again without

@@ -6,6 +6,7 @@ import file_details
 import grants
 import io
 import tasks
+import ./deep_links
 
 const expected_key = "799869c0ac24d1db8d67080bc526b0568e4ccd1a8e5d9bf14dd827ad483b791e"
 
@@ -18,6 +19,10 @@ fn main() {
     key = key_while_writing(root, outputs: ["out", "m.o"])
     check(key.description.inputs.map(input => input.path) == ["m.c"], "the inputs are wrong")
     check("{key}" == expected_key, "the key is wrong")
+
+    // These lead there through another link, and some leave no room in their paths for a name.
+    links = [0, 1, 2, 300].map(room => deep_links.make(root, "m.o", room))
+    _ = key_while_writing(root, outputs: links + ["out", "m.o"])
   })
 }
 

@@ -4,6 +4,7 @@ import file_details
 import grants
 import io
 import system
+import ./deep_links
 
 const file_count = 50_000
 
@@ -19,6 +20,7 @@ fn main() {
       check_faults(root)
       check_outputs(root)
       check_odd_names(root)
+      check_long_paths(root)
       check_large_folder(root)
     }
   })
@@ -75,6 +77,21 @@ fn check_odd_names(root: Path) {
   io.make_folders("{root}/odd")
   for name in names { io.save("{root}/odd/{name}", name) }
   check(inputs_of("odd") == names.map(name => ("odd/{name}", Digest.of(name))), "the odd names")
+}
+
+// A link is followed however little room is left in its path, so long as its files' paths fit.
+fn check_long_paths(root: Path) {
+  io.make_folders("{root}/one")
+  io.save("{root}/one/a", "a")
+  to_files = [0, 1, 2, 256, 257].map(room => deep_links.make(root, "one/a", room))
+  to_folders = [3, 255, 258].map(room => deep_links.make(root, "one", room))
+  paths = (to_files + to_folders.map(link => "{link}/a")).sorted()
+  check(inputs_of("deep") == paths.map(path => (path, Digest.of("a"))), "the long paths")
+
+  // One that doesn't fit ends the walk, so it's reported before an earlier file is read.
+  file_details.make_symlink("nothing", "{root}/deep/a")
+  path = deep_links.make(root, "one", room: -1)
+  check(fault_in("deep") == UnreadableInput { path, reason: :invalid }, "a path that's too long")
 }
 
 fn check_large_folder(root: Path) {

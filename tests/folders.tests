@@ -217,3 +217,16 @@ test "a workspace of listed files gives no key for a folder, since it can't see 
     expect paths_in(key_for([], ["include/a.h"])) == ["include/a.h"]
   }
 }
+
+test "a link that leads nowhere or out of the workspace counts as a file, so its fault comes late" {
+  target: Path = each("nothing", "../../outside")
+  file_details.make_symlink(target, "project/include/x")
+  expect key_for(inputs: ["a.c"]) fails UnreadableInput { path: "a.c", reason: :missing }
+}
+
+test "a link to an empty folder that can be listed but not searched changes nothing" {
+  first = key_for()
+  file_details.make_symlink("../gen", "project/include/g")
+  file_details.chmod("project/gen", 0o400)
+  expect key_for() == first
+}
