@@ -1,0 +1,64 @@
+// Folders of packages that link to each other. The system has to follow every link in a path for
+// each call, so the number of calls is what makes a key slow.
+import actionkeys { Action, ActionKey, Files, UnreadableInput, Workspace }
+import file_details
+import grants
+import io
+import system { FakeDisk }
+
+with Fs, Disk, FileInfo, FileControl = FakeDisk.new()
+with Files = Workspace.new(grants.readable("project"))
+
+fn name_of(package: Int) -> Text { "p{package.zero_pad(2)}" }
+
+fn add_package(package: Int) {
+  Disk.write_file("project/packages/{name_of(package)}/index.js", name_of(package))
+}
+
+fn add_link(from: Int, to: Int) {
+  folder: Path = "project/packages/{name_of(from)}/node_modules"
+  io.make_folders(folder)
+  file_details.make_symlink(system.any_path("../../{name_of(to)}"), "{folder}/{name_of(to)}")
+}
+
+// Each of these links to all those before it.
+fn add_packages(count: Int) {
+  for package in 1..=count {
+    add_package(package)
+    for earlier in 1..package { add_link(package, earlier) }
+  }
+}
+
+fn packages_key() -> ActionKey {
+  actionkeys.derive(Action.new(["cc"], "gcc", folders: ["packages"])).key
+}
+
+fn disk_calls() -> Int {
+  listings = Fs.list.calls.size + Fs.list_with_stat.calls.size
+  listings + Fs.stat_path.calls.size + Disk.open.calls.size
+}
+
+test "a key for linked packages takes a few calls for each input" {
+  add_packages(8)
+  before = disk_calls()
+  expect packages_key().description.inputs.size == 255
+  expect disk_calls() - before <= 7 * 255
+}
+
+test "refusing a loop in the last package takes a few calls for each path that comes before it" {
+  add_packages(8)
+  file_details.make_symlink(".", "project/packages/p08/self")
+  before = disk_calls()
+  expect packages_key() fails UnreadableInput { path: "packages/p08/self/self", reason: :invalid }
+  expect disk_calls() - before <= 6 * (255 + 128)
+}
+
+test "a workspace remembers nothing from one key to the next" {
+  add_packages(3)
+  first = packages_key()
+  Disk.write_file("project/packages/p01/new.js", "")
+  second = packages_key()
+  expect second.first_change_since(first) is some(change)
+    and "{change}" == "the input packages/p01/new.js was added"
+  expect first.description.inputs.size == 7 and second.description.inputs.size == 11
+}
