@@ -53,6 +53,26 @@ test "refusing a loop in the last package takes a few calls for each path that c
   expect disk_calls() - before <= 6 * (255 + 128)
 }
 
+type Package = Int where 1 <= it <= 7
+
+test "a folder takes four calls at most, however many links lead to it or files are in it" (
+  links: List<(Package, Package)>,
+  extra_files: List<Package>,
+) {
+  for package in 1..=7 { add_package(package) }
+  for (from, to) in Set.of(links.map(((a, b)) => (max(a, b), min(a, b)))) {
+    if from != to { add_link(from, to) }
+  }
+
+  for i, package in extra_files.first_items(20) {
+    Disk.write_file("project/packages/{name_of(package)}/{i}.js", "")
+  }
+
+  before = disk_calls()
+  inputs = packages_key().description.inputs.size
+  expect disk_calls() - before <= 4 * Files.list.calls.size + inputs
+}
+
 test "a workspace remembers nothing from one key to the next" {
   add_packages(3)
   first = packages_key()
