@@ -70,6 +70,7 @@ pub Workspace is Files {
     // byte of any file.
     claim never uses files except [
       grants.Readable.list_names,
+      grants.Readable.list,
       grants.Readable.stat,
       grants.Readable.read_bytes_at,
     ]
@@ -83,6 +84,7 @@ pub Workspace is Files {
       any Workspace.resolve(_, asked) returned resolved { asked == path and name == resolved }
     }
 
+    claim before grants.Readable.list(_, name) { grants.Readable.list_names(name: name) returned _ }
     claim (result is :found(_)) == (grants.Readable.list_names returned _)
     claim if result is :found(entries) {
       last grants.Readable.list_names returned names and entries.map(entry => entry.name) == names
@@ -94,25 +96,47 @@ pub Workspace is Files {
 
     // `root.list` would leave out a name that it can't look up.
     names = @root.list_names(folder) catch e { return :failed(e.reason) }
-    :found(names.map(name => Entry { name, is_folder: @is_folder(path_in(folder, name)) }))
+    kinds = if names.size > 1 { @kinds_in(folder) } else { Map() }
+    :found(names.map(name => {
+      Entry { name, is_folder: @is_folder(path_in(folder, name), kinds.get(name)) }
+    }))
   }
+}
+
+// Looks up a folder's entries in one call, which follows the links on the way to it just once. It
+// may miss some or all of them, and those have to be looked up one by one.
+fn Workspace.kinds_in(self, folder: Str) -> Map<Text, system.FileKind> {
+  entries = @root.list(folder) catch _ { return Map() }
+  Map.of(entries, entry => (entry.name, entry.stat.kind))
 }
 
 // What can't be looked up or followed counts as a file, so that reading it gives the reason. But a
 // path that's too long, or has too many links, counts as a folder. Listing that ends the walk at
 // once, where it would otherwise try every way through a long loop before anything was read.
-fn Workspace.is_folder(self, path: Str) -> Bool {
-  stat = (@root.stat(path) catch e { return e.reason is :invalid }) else return false
-  if stat.kind is :link { @leads_to_folder(path) } else { stat.kind is :folder }
+fn Workspace.is_folder(self, path: Str, known_kind: system.FileKind?) -> Bool {
+  kind = (known_kind else @root.stat(path)?.kind) catch e { return e.reason is :invalid }
+  if kind == :link { @leads_to_folder(path) } else { kind == :folder }
 }
 
+// One byte more than most disks allow in a name, and a path of the same size that they do allow.
+const overlong_name = "x".repeat(256)
+const padding = "{"x".repeat(128)}/{"x".repeat(127)}"
+
 // `stat` doesn't follow a link, but it has to if it's asked for a name below one. That opens
-// nothing, and fails with `not_folder` if the link leads to a file or a pipe.
+// nothing, and fails with `not_folder` if the link leads to a file or a pipe. Only a folder gets as
+// far as finding the name too long, so an overlong one usually settles it in a single call.
 fn Workspace.leads_to_folder(self, link: Str) -> Bool {
-  _ = @root.stat("{link}/x") catch e {
-    // If there's no room in the path for any name below it, the link is only of use as a file.
-    if e.reason is :invalid { return @fits("xx{link}") }
-    if e.reason is not :denied { return false }
+  name = if @fits("{padding}/{link}") {
+    overlong_name
+  } else if @fits("xx{link}") {
+    "x"
+  } else {
+    // No name fits below the link, so it's only of use as a file, unless it's too long itself.
+    return not @fits(link)
+  }
+
+  _ = @root.stat("{link}/{name}") catch e {
+    if e.reason is not :denied { return e.reason is :invalid }
     none
   }
 
@@ -131,21 +155,29 @@ fn Workspace.fits(self, path: Str) -> Bool {
 // Whether a path ends in a link that it has been through already, and could go round again without
 // end. The system would refuse it in the end, but only after we had listed dozens of laps.
 fn Workspace.closes_loop(self, path: Str) -> Bool {
+  // A lap ends at the name where it began, so no other step is worth looking up.
+  starts = earlier_steps_of_same_name(path)
+  if starts.is_empty() { return false }
   link = @look_up(path) else return false
-  if link.kind is not :link { return false }
-  var rest = path
-  while rest.cut_last('/') is (before, some(_)) {
-    if @look_up(before) is some(earlier)
-        and earlier.is_same_file(link)
-        and @goes_round(path, lap: path.trim_prefix(before)) {
-      return true
-    }
+  link.kind is :link and starts.any(start => {
+    @look_up(start) is some(earlier)
+      and earlier.is_same_file(link)
+      and @goes_round(path, lap: path.trim_prefix(start))
+  })
+}
 
+// Returns the shorter paths along this one that end in the same name as it does, longest first.
+fn earlier_steps_of_same_name(path: Str) -> List<Str> {
+  var steps = List<Str>(), rest = path
+  while rest.cut_last('/') is (before, some(_)) {
+    if last_name_of(before) == last_name_of(path) { steps.push(before) }
     rest = before
   }
 
-  false
+  steps
 }
+
+fn last_name_of(path: Str) -> Str { path.cut_last('/').1 else path }
 
 // Whether a lap can be added to a path until the system finds it too long, or with too many links.
 // Meeting a link twice isn't enough, since a hard link to it can lead elsewhere.
