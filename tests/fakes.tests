@@ -1,5 +1,5 @@
 // The folders that the shipped fakes serve.
-import actionkeys { Files }
+import actionkeys { Action, ActionKey, Files, UnreadableInput }
 
 with actionkeys
 
@@ -54,4 +54,17 @@ test "an absolute path or a .. doesn't put a fake file below a folder" {
   for path in ["/usr/a.h", "../b.h", "src/../c.h", "src/m.c", "/", "."] { Files.write(path, "") }
   expect listing(".") == "src/" and listing("src") == "m.c"
   expect listing("/") == "usr/" and listing("..") == "b.h" and listing("src/..") == "c.h"
+}
+
+fn key_for(inputs: [Text] = [], folders: [Text] = []) -> ActionKey {
+  actionkeys.derive(Action.new(["cc"], "gcc", inputs, folders: folders)).key
+}
+
+test "a fake folder isn't a file, and nothing is below a fake file" {
+  Files.write("inc/a.h", "a")
+  Files.make_folder("e")
+  expect key_for([each("inc", "e", ".")]) fails UnreadableInput { reason: :is_folder, .. }
+  expect key_for(["inc/a.h/x"]) fails UnreadableInput { path: "inc/a.h/x", reason: :not_folder }
+  expect key_for(folders: ["inc/a.h/x"]) fails UnreadableInput { reason: :not_folder, .. }
+  expect key_for(["inc/b.h"]) fails UnreadableInput { path: "inc/b.h", reason: :missing }
 }
