@@ -25,6 +25,7 @@ None.
 - `Workspace` only looks at what kind of thing a `..` steps back out of, so it needs no permission to search that folder. With `grants.readable_files`, the folder has to be listed, or the reason is `denied`.
 - If `Workspace` is asked directly, and not through `derive`, it refuses a path that isn't clean as `invalid`.
 - An input is one file, and a folder that's declared as one fails with `is_folder`. An empty folder path cleans to `.`, the whole workspace.
+- A fake folder that was made unreadable gives that reason as an input too, and not `is_folder`, as on a disk. An unreadable fake file is still `not_folder` as a folder. A path that was made unreadable while nothing was there gives its reason either way.
 - A file that's reached under two names, through a link or a `..`, is two inputs.
 - An output that's declared as an input too is still an input. A declared folder that is an output, or lies inside one, still gives its files, even if another declared folder passes over them.
 - A folder on the way to an output isn't passed over. With the output `out/m.o`, there's no key if `out` can't be listed.

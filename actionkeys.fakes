@@ -4,8 +4,16 @@
 
 import sorted { SortedMap }
 
-// A folder only has a node if a test made it, or made it unreadable.
-type FakeNode = file(Files.digest) | folder | unreadable_folder(system.FsError)
+// A folder only has a node if a test made it, or made it unreadable. A path that was made
+// unreadable while nothing was there is `unknown`. That counts as a file, but the test may mean a
+// folder, so listing it gives the reason too.
+type FakeNode =
+  | file(Files.digest)
+  | unknown(system.FsError)
+  | folder
+  | unreadable_folder(system.FsError)
+
+fn FakeNode.is_folder(self) -> Bool { self is :folder | :unreadable_folder(_) }
 
 // It's shared, so that a build's tasks can derive keys at the same time.
 pub shared type FakeFiles {
@@ -34,27 +42,33 @@ pub fn FakeFiles.make_unreadable(edit self, path: Str, reason: system.FsError) {
     if is_folder {
       @nodes.retain((other, _) => path_below(cleaned, other) is none)
     }
+  } else if is_folder {
+    _ = @nodes.put(cleaned, :unreadable_folder(reason))
+  } else if @nodes.get(cleaned) is some(:file(_)) {
+    _ = @nodes.put(cleaned, :file(:failed(reason)))
   } else {
-    _ = @nodes.put(
-      cleaned,
-      if is_folder { :unreadable_folder(reason) } else { :file(:failed(reason)) },
-    )
+    _ = @nodes.put(cleaned, :unknown(reason))
   }
 }
 
 pub FakeFiles is Files {
   fn digest(edit self, path: Str) -> Files.digest {
     @paths_read.push(path)
-    if @nodes.get(path) is some(:file(answer)) { answer } else { :failed(:missing) }
+    match @nodes.get(path) {
+      some(:file(answer)) => answer
+      some(:unreadable_folder(reason) | :unknown(reason)) => :failed(reason)
+      else => :failed(if @is_folder(path) { :is_folder } else { @why_absent(path) })
+    }
   }
 
   fn list(edit self, path: Str) -> Files.list {
     @paths_listed.push(path)
     entries = @entries_of(path)
     match @nodes.get(path) {
-      some(:unreadable_folder(reason)) | some(:file(:failed(reason))) => :failed(reason)
       some(:file(_)) if entries.is_empty() => :failed(:not_folder)
-      none if entries.is_empty() and path != "." => :failed(:missing)
+      some(:unreadable_folder(reason) | :unknown(reason) | :file(:failed(reason))) =>
+        :failed(reason)
+      none if entries.is_empty() and path != "." => :failed(@why_absent(path))
       else => :found(entries)
     }
   }
@@ -62,7 +76,24 @@ pub FakeFiles is Files {
 
 fn FakeFiles.is_folder(self, path: Str) -> Bool {
   node = @nodes.get(path) else return path == "." or not @entries_of(path).is_empty()
-  node is not :file(_)
+  node.is_folder()
+}
+
+// The reason that a disk gives for a path with nothing at it. A step that's a folder as well as a
+// file counts as a folder.
+fn FakeFiles.why_absent(self, path: Str) -> system.FsError {
+  var rest = path
+  while rest.cut_last('/') is (before, some(_)) {
+    if @nodes.get(before) is some(node)
+        and not node.is_folder()
+        and @entries_of(before).is_empty() {
+      return :not_folder
+    }
+
+    rest = before
+  }
+
+  :missing
 }
 
 fn FakeFiles.entries_of(self, folder: Str) -> List<Entry> {
@@ -70,7 +101,7 @@ fn FakeFiles.entries_of(self, folder: Str) -> List<Entry> {
   for (path, node) in sorted.with_prefix(@nodes.iter(), prefix_of(folder)).pairs() {
     below = path_below(folder, path) else continue
     (name, rest) = below.cut('/')
-    entries.add(Entry { name, is_folder: rest is not none or node is not :file(_) })
+    entries.add(Entry { name, is_folder: rest is not none or node.is_folder() })
   }
 
   entries.keys()

@@ -68,3 +68,16 @@ test "a fake folder isn't a file, and nothing is below a fake file" {
   expect key_for(folders: ["inc/a.h/x"]) fails UnreadableInput { reason: :not_folder, .. }
   expect key_for(["inc/b.h"]) fails UnreadableInput { path: "inc/b.h", reason: :missing }
 }
+
+test "a fake path may be both a file and a folder" {
+  for path in ["inc/a.h", "inc"] { Files.write(path, "") }
+  expect key_for(folders: ["."]).description.inputs.map(input => input.path) == ["inc", "inc/a.h"]
+  expect Files.digest("inc/b.h") == :failed(:missing)
+}
+
+test "an unreadable fake file still isn't a folder, but a path with nothing there may be either" {
+  Files.write("a.h", "")
+  for path in ["a.h", "gen"] { Files.make_unreadable(path, :denied) }
+  expect listing("a.h") == "(not_folder)"
+  expect listing("gen") == "(denied)" and Files.digest("gen") == :failed(:denied)
+}

@@ -17,7 +17,8 @@ fn add(node: Node) {
   names = [some(node.path.0), node.path.1, node.path.2].filter_map(name => name?.name)
   path = names.join("/")
   on_disk = system.any_path("project/{path}")
-  if (io.exists(on_disk) catch _ { true }) { return }
+  is_below_file = Disk.files.any((file, _) => "project/{path}".starts_with("{file}/"))
+  if is_below_file or io.exists(on_disk) { return }
   if node.is_folder {
     io.make_folders(on_disk)
     Files.make_folder(path)
