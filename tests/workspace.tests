@@ -1,6 +1,7 @@
 import actionkeys { Action, Digest, Entry, Files, UnreadableInput, Workspace }
 import file_details
 import grants
+import io
 import system { FakeDisk }
 import tasks
 
@@ -84,4 +85,10 @@ test "only a folder in the workspace can be listed" {
   expect Files.list("nope") == :failed(:missing)
   expect Files.list("src/a.c") == :failed(:not_folder)
   expect Files.list(each("..", "../project", "/here/project")) == :failed(:invalid)
+}
+
+test "an input that the system can't open doesn't get the key of a file that it can" {
+  path: Text = each("src/a.c/", "src/a.c/.")
+  expect io.read(system.any_path("project/{path}")) fails io.Error { reason: :not_folder, .. }
+  expect digest_of(path) fails _
 }
