@@ -37,9 +37,7 @@ fn main() {
 fn check_path(root: Str, path: Text) {
   cleaned = Action.new(["cc"], "gcc 13", [path]).inputs[0]
   contents = contents_at(root, path)
-  if contents is not none {
-    check(contents_at(root, cleaned) == contents, path, "names another file once it's cleaned")
-  }
+  check(contents_at(root, cleaned) == contents, path, "names another file once it's cleaned")
 
   answer = answer_for(path)
   expected = expected_answer(root, cleaned)
@@ -47,9 +45,7 @@ fn check_path(root: Str, path: Text) {
 
   :found(digest) = answer else return
   check(digest != Digest.of(outside), path, "leaves the workspace")
-  if contents is some(bytes) {
-    check(digest == Digest.of(bytes), path, "has the wrong digest")
-  }
+  check(contents.map(bytes => Digest.of(bytes)) == digest, path, "has the wrong digest")
 }
 
 // Has the system follow a clean path, and looks where it has got to before each step.
