@@ -20,7 +20,7 @@ None.
 
 ## Other rules that a user would notice
 - Paths and names are compared byte by byte, so case and Unicode form matter. Only `/` separates the parts of a path.
-- `..` stays in a cleaned path, since it may follow a link. An empty input path cleans to `.`, and a `/` or `/.` at the end is dropped, so `a.c/` names the file `a.c`.
+- `..` stays in a cleaned path, since it may follow a link. An empty input path cleans to `.`. A `/` or `/.` at the end of a folder or an output is dropped.
 - `Workspace` follows a path from the left, and the first fault gives the reason. So `nope/../../a.c` is `missing`, and `../nope/../a.c` is `invalid`.
 - `Workspace` only looks at what kind of thing a `..` steps back out of, so it needs no permission to search that folder. With `grants.readable_files`, the folder has to be listed, or the reason is `denied`.
 - If `Workspace` is asked directly, and not through `derive`, it refuses a path that isn't clean as `invalid`.
@@ -36,7 +36,7 @@ None.
 - `Workspace` can't read the hidden file that an unfinished `io.save` leaves, so a folder that holds one fails as `invalid`, with that file's path.
 - Below a folder, a link that leads out of the workspace is `denied`, even if it then leads back in, and a loop is `invalid`.
 - An output is judged by its spelling alone. One that names a folder is accepted, even `../project` from inside `project`.
-- Of several bad outputs, the error gives the first in byte order as they were declared, and not as they're cleaned.
+- Of several bad outputs or inputs, the error gives the first in byte order as they were declared, and not as they're cleaned.
 - A variable that's empty differs from one that isn't declared.
 - A declared variable can't be escaped, and trying fails with `AlreadyDeclared`.
 - A variable that isn't set still counts as escaped. One that's empty is set. Escaping one again replaces its value.

@@ -59,6 +59,14 @@ pub InvalidOutput is Shown {
   fn text(self) -> LogLine { "the output {@path} doesn't end in a name" }
 }
 
+// An input ends in "/" or "/.", so the system wouldn't open it as a file, though it might once it's
+// cleaned. The path is as it was declared.
+pub data InvalidInput { path: Text }
+
+pub InvalidInput is Shown {
+  fn text(self) -> LogLine { "the input {@path} ends in / or /., so it can't be a file" }
+}
+
 // Declares an action. `toolchain` is any text that changes whenever the tools do, such as a
 // version and a digest. Paths are separated by slashes. Every file below one of `folders` is an
 // input too, except that a folder passes over any of `outputs` below it, and all that's in one.
@@ -69,14 +77,20 @@ pub fn Action.new(
   env: [Variable] = [],
   outputs: [Text] = [],
   folders: [Text] = [],
-) -> Action fails InvalidName | ConflictingValues | InvalidOutput {
-  // A bad name comes first, then a variable with two values, then a bad output.
+) -> Action fails InvalidName | ConflictingValues | InvalidOutput | InvalidInput {
+  // A bad name comes first, then a variable with two values, then a bad output, then a bad input.
   claim (fails InvalidName) == not has_valid_names(env)
   claim (fails ConflictingValues) == (has_valid_names(env) and has_conflict(env))
   claim (fails InvalidOutput)
     == (has_valid_names(env)
       and not has_conflict(env)
       and not outputs.all(path => ends_in_name(path)))
+
+  claim (fails InvalidInput)
+    == (has_valid_names(env)
+      and not has_conflict(env)
+      and outputs.all(path => ends_in_name(path))
+      and inputs.any(path => ends_like_folder(path)))
 
   // Of several that are at fault in the same way, it gives the first in byte order.
   claim if fails InvalidName(e) {
@@ -93,6 +107,12 @@ pub fn Action.new(
       and outputs.all(path => ends_in_name(path) or e.path <= path)
   }
 
+  claim if fails InvalidInput(e) {
+    ends_like_folder(e.path)
+      and inputs.has(e.path)
+      and inputs.all(path => not ends_like_folder(path) or e.path <= path)
+  }
+
   claim if succeeds { result.command == command and result.toolchain == toolchain }
   claim if succeeds { have_same_items(result.env, env) }
   claim if succeeds { have_same_items(result.folders, folders.map(clean_path)) }
@@ -105,6 +125,10 @@ pub fn Action.new(
   variables = sorted_variables(env)
   if outputs.filter(path => not is_valid_output(path)).min() is some(path) {
     fail InvalidOutput { path }
+  }
+
+  if inputs.filter(path => not is_valid_input(path)).min() is some(path) {
+    fail InvalidInput { path }
   }
 
   Action {
@@ -175,6 +199,12 @@ fn is_valid_output(path: Str) -> Bool {
   path.split('/').filter(name => name != "" and name != ".").last() is some(last) and last != ".."
 }
 
+fn is_valid_input(path: Str) -> Bool {
+  claim result == not ends_like_folder(path)
+
+  not (path.ends_with("/") or path.ends_with("/.")) or clean_path(path) is "." | "/"
+}
+
 // Drops the parts of a path that mean nothing, so ./src//a.c becomes src/a.c. A ".." stays, since
 // link/../a.c needn't be a.c, and hashing the wrong file would make the key unsound.
 fn clean_path(path: Str) -> Text {
@@ -240,6 +270,11 @@ spec fn is_clean(path: [u8]) -> Bool {
 
 // Whether the last step along a path is to something that it names.
 spec fn ends_in_name(path: [u8]) -> Bool { steps_of(path).last() is some(name) and name != ".." }
+
+// Whether a path takes a step, and then has an ending that only a folder may have.
+spec fn ends_like_folder(path: [u8]) -> Bool {
+  steps_of(path).size > 0 and (path.ends_with("/") or path.ends_with("/."))
+}
 
 spec fn is_ascending(texts: [Text]) -> Bool { texts.strictly_sorted((a, b) => a < b) }
 

@@ -137,3 +137,24 @@ test "any other output is accepted" {
 }
 
 expect "{InvalidOutput { path: "" }}" == `the output "" doesn't end in a name`
+
+test "an input that ends as only a folder can is refused, as it was written" {
+  path: Text = each("a.c/", "a.c/.", "./a.c//", "a.c/./", "/a.c/", "../", "src/../.")
+  expect Action.new(["cc"], "gcc", ["a.h", path]) fails InvalidInput(e) and e.path == path
+}
+
+test "of several bad inputs, the first as they're written is given, after any other fault" {
+  var inputs: List<Text> = [each("b.c/", "a.b/"), "./a.c/."]
+  if each(false, true) { inputs.reverse() }
+  expect Action.new(["cc"], "gcc", inputs) fails InvalidInput { path: "./a.c/." }
+  expect Action.new(["cc"], "gcc", inputs, outputs: ["out/.."]) fails InvalidOutput {
+    path: "out/..",
+  }
+}
+
+test "any other input is accepted" {
+  action = Action.new(["cc"], "gcc", ["", "./", "./.", "/", "//.", "a.", "a/..", "a/./b", "a/.b"])
+  expect action.inputs == [".", "/", "a.", "a/..", "a/.b", "a/b"]
+}
+
+expect "{InvalidInput { path: "a.c/" }}" == "the input a.c/ ends in / or /., so it can't be a file"

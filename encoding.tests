@@ -50,7 +50,13 @@ test "decoding undoes encoding" (
     outputs.retain(path => path != e.path)
   }
 
-  description = describe(Action.new(command, toolchain, paths, variables, outputs))
+  var inputs = paths
+  while Action.new(command, toolchain, inputs, variables, outputs) fails InvalidInput(e) {
+    expect e.path.ends_with("/") or e.path.ends_with("/.")
+    inputs.retain(path => path != e.path)
+  }
+
+  description = describe(Action.new(command, toolchain, inputs, variables, outputs))
   expect Description.decode(description.encode()) == description
 }
 

@@ -67,6 +67,23 @@ proof fn cleaning_keeps_a_clean_path(path: Str) {
   if clean_path(path) returns cleaned { clean_path_is_spelled(cleaned) }
 }
 
+proof fn a_clean_path_can_be_an_input(path: [u8]) {
+  require is_clean(path)
+
+  claim not ends_like_folder(path)
+
+  if path.starts_with("/") { root_adds_an_empty_part(path) }
+  if path.ends_with("/") {
+    prove path == path[..path.size - 1] + "/" + ""
+    prove path.parts('/') == path[..path.size - 1].parts('/') + [""]
+  }
+
+  if path.ends_with("/.") {
+    prove path == path[..path.size - 2] + "/" + "."
+    prove path.parts('/') == path[..path.size - 2].parts('/') + ["."]
+  }
+}
+
 // However a path is written, it cleans to the same text. So that makes no difference to a key.
 pub proof fn spelling_is_ignored(a: Str, b: Str) {
   claim (clean_path(a) == clean_path(b)) == lead_the_same_way(a, b)

@@ -32,6 +32,8 @@ pub proof fn every_description_can_be_declared(stored: Description, paths: [Text
       and not action.env.any(variable => stored.escapes.has(variable.name))
   }
 
+  prove every path in paths { not ends_like_folder(path) } by { a_clean_path_can_be_an_input(path) }
+
   if Action.new(
     stored.command, stored.toolchain, paths, stored.env, stored.outputs, stored.folders,
   ) returns action {

@@ -1,6 +1,6 @@
 // Tries every short path on a real folder with links in it, and lets the system say which file each
 // one names. The claims about paths rest on what we believe about that, and the tests on a fake.
-import actionkeys { Action, Digest, Files, UnreadableInput, Workspace }
+import actionkeys { Action, Digest, Files, InvalidInput, UnreadableInput, Workspace }
 import file_details
 import grants
 import io
@@ -35,8 +35,13 @@ fn main() {
 }
 
 fn check_path(root: Str, path: Text) {
-  cleaned = Action.new(["cc"], "gcc 13", [path]).inputs[0]
   contents = contents_at(root, path)
+  action = Action.new(["cc"], "gcc 13", [path]) catch InvalidInput(_) {
+    check(contents is none, path, "is refused, though the system can read it")
+    return
+  }
+
+  cleaned = action.inputs[0]
   check(contents_at(root, cleaned) == contents, path, "names another file once it's cleaned")
 
   answer = answer_for(path)

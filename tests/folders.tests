@@ -230,3 +230,12 @@ test "a link to an empty folder that can be listed but not searched changes noth
   file_details.chmod("project/gen", 0o400)
   expect key_for() == first
 }
+
+test "a folder or an output may end in a slash, and so may the input that's the whole workspace" {
+  Disk.write_file("project/a.c", "a")
+  Disk.write_file("project/inc/a.h", "h")
+  spelled = Action.new(["cc"], "gcc", ["./a.c"], outputs: ["out/"], folders: ["inc/"])
+  plain = Action.new(["cc"], "gcc", ["a.c"], outputs: ["out"], folders: ["inc"])
+  expect actionkeys.derive(spelled).key == actionkeys.derive(plain).key
+  expect key_for([], ["./"]) fails UnreadableInput { path: ".", reason: :is_folder }
+}

@@ -1,4 +1,4 @@
-import actionkeys { Action, Digest, Entry, Files, UnreadableInput, Workspace }
+import actionkeys { Action, Digest, Entry, Files, InvalidInput, UnreadableInput, Workspace }
 import file_details
 import grants
 import io
@@ -90,5 +90,5 @@ test "only a folder in the workspace can be listed" {
 test "an input that the system can't open doesn't get the key of a file that it can" {
   path: Text = each("src/a.c/", "src/a.c/.")
   expect io.read(system.any_path("project/{path}")) fails io.Error { reason: :not_folder, .. }
-  expect digest_of(path) fails _
+  expect digest_of(path) fails InvalidInput(e) and e.path == path
 }
