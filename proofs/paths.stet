@@ -73,15 +73,8 @@ proof fn a_clean_path_can_be_an_input(path: [u8]) {
   claim not ends_like_folder(path)
 
   if path.starts_with("/") { root_adds_an_empty_part(path) }
-  if path.ends_with("/") {
-    prove path == path[..path.size - 1] + "/" + ""
-    prove path.parts('/') == path[..path.size - 1].parts('/') + [""]
-  }
-
-  if path.ends_with("/.") {
-    prove path == path[..path.size - 2] + "/" + "."
-    prove path.parts('/') == path[..path.size - 2].parts('/') + ["."]
-  }
+  if path.ends_with("/") { prove path == path[..path.size - 1] + "/" + "" }
+  if path.ends_with("/.") { prove path == path[..path.size - 2] + "/" + "." }
 }
 
 // However a path is written, it cleans to the same text. So that makes no difference to a key.
