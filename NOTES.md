@@ -1,7 +1,7 @@
 # Notes
 
 ## Open questions
-None.
+- Should a pipe that's passed over be left alone even when a link that isn't an output leads to it? Today that link is an input under its own name, so there's no key, and trying to read it can disturb the writer. I took that to be the limit on pipes that aren't passed over.
 
 ## Rules that must always hold
 1. I'm never handed a stale output because something that I declared was left out of the key: changing a file's digest, a declared folder, an argument, a variable, the toolchain or an output path changes the canonical encoding.

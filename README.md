@@ -30,7 +30,7 @@ The package runs nothing, so a key is only sound if you run the action with `pla
 
 | Call | What it does |
 |-|-|
-| `Action.new(…)` | Declares an action. It sorts the inputs, folders, variables and outputs, drops repeats, and cleans `./a//b` to `a/b`. It fails if a variable's name is empty or holds `=` or a NUL, if a variable has two values, or if an output doesn't end in a name, such as `""`, `/` or `out/..`. It checks those in that order, and gives the first culprit in byte order. |
+| `Action.new(…)` | Declares an action. It sorts the inputs, folders, variables and outputs, drops repeats, and cleans `./a//b` to `a/b`. It fails if a variable's name is empty or holds `=` or a NUL, if a variable has two values, if an output doesn't end in a name, such as `""`, `/` or `out/..`, or if an input ends in `/` or `/.` and doesn't clean to `.` or `/`. It checks those in that order, and gives the first culprit in byte order. |
 | `derive(action)` | Asks `Files` for each folder's entries and each input's digest, and returns a `Plan` with a `key` and an `environment`. It fails with `UnreadableInput`, which has the path and the reason, if a folder can't be listed or an input can't be read. |
 | `key.is_shareable()` | Says whether the key may be used with a cache that other machines use. |
 | `key.first_change_since(earlier)` | Returns the first field that changed, which prints as in `the input hello.h was changed`. It looks at the command, folders, inputs, variables, toolchain, outputs and escapes, in that order, and shows no values. |
@@ -46,6 +46,8 @@ No list of files can notice a new header that shadows one of them. So declare th
 The folders are in the key, even empty ones, and in `key.description.folders`. Every file below one, at any depth, becomes an input in `key.description.inputs`, even a hidden file, unless the folder passes over it as an output. Changes print as in `the folder include was added` and `the input include/config.h was added`. An action with no folders has the key and the encoding that it had before there were any.
 
 `Workspace` follows a folder's path as it does a file's. A link below the folder counts as what it leads to, under its own name. Nothing but an output is skipped, so there's no key if the rest of the folder holds a pipe, or a link that leads nowhere, out of the workspace or round in a loop.
+
+The time grows with the number of paths below your folders, times the number of steps and links in each, and with the bytes that are read. A file that links give a thousand paths is a thousand inputs, and is read for each. So if each package links to all those before it, one more package doubles the time: 16 give 65,535 inputs, and take some five times as long as declaring those one by one. A path with many links of the same name costs more still, and a loop is only found once the folders before it have been listed. Nothing is remembered from one key to the next.
 
 ### Outputs in a folder
 
@@ -107,23 +109,29 @@ test "an edit to hello.c changes the key" with actionkeys {
 }
 ```
 
-A fake folder exists if a file is below it, or after `Files.make_folder(path)`, and `.` always does. `make_unreadable` works on a folder too, until it's made again, and `Files.paths_listed` has the folders that were listed. To remove a file, or a folder and all that's below it, make it unreadable as `:missing`.
+A fake folder exists if a file is below it, or after `Files.make_folder(path)`, and `.` always does. `make_unreadable` works on a folder too, until it's made again, and `Files.paths_listed` has the folders that were listed. To remove a file, or a folder and all that's below it, make it unreadable as `:missing`. As on a disk, a folder fails as `is_folder` if it's an input, and a path through a file fails as `not_folder`.
 
 ## Limits
 
 - A subfolder counts only through its files, so adding or removing an empty one doesn't change the key. If one matters, declare it too.
 - An output is only passed over under its own name. A file that's found under another name, through a link or a `..`, still counts under that name. So with the output `include/m.o`, a link `l.o` to it is an input, and so is `src/../include/m.o` in the folder `src/../include`. While the output is missing, such a link leads nowhere, and there's no key.
+- A folder doesn't pass over another action's outputs, or an output that's declared by its absolute path. Build into a folder that no action declares, and spell an output as the folder's own path would lead to it, as in `m.o` for `.`.
+- There's no key for a search folder that doesn't exist yet, so make it first. Nor is there one for a folder that holds an editor's broken link, until you save or remove that, or a link to an output that isn't built yet, unless you declare the link as an output too.
+- Trying to read a pipe that isn't passed over can disturb its writer. That includes an output that's reached by a link which isn't one. Keep pipes out of your inputs and folders, or declare them and their links as outputs.
+- The key doesn't cover where the workspace is, which a debug build writes into its output. Have the compiler leave that out, or put it in a declared variable.
+- Nor does it cover a file's time, or whether it's a link or a copy. A tool that needs those can work them into the digests of its own `Files` provider.
 - A file's executable bit isn't in the key. A tool that needs it can work it into the digests of its own `Files` provider.
 - An escaped variable's value isn't in the key, so even a local cache can give a stale output after that value changes. To prevent that, declare the variable.
 - An input that changes during a build isn't noticed. Derive the key again after the run, and store the output only if it's the same.
 - A variable's value may hold a NUL. A tool that packs the `name=value` entries into one block, with a NUL after each, has to refuse such a value itself, or the rest of it would be read as another variable.
+- A fake path can be both a file and a folder. Remove the one before you make the other.
 
 ## What's proved
 
 Declaring an action:
 - The order of the inputs, folders, variables and outputs makes no difference to an action, or to the error from `Action.new`. Nor does it change the key, if the same files are found with the same digests.
 - Two actions are equal exactly when they declare the same things, and escape the same names with the same values.
-- `Action.new` fails exactly when there's a bad name, a variable with two values or an output that doesn't end in a name. It checks in that order, and gives the first culprit in byte order, as you wrote it.
+- `Action.new` fails exactly when there's a bad name, a variable with two values, an output that doesn't end in a name, or an input that ends in `/` or `/.` and doesn't clean to `.` or `/`. It checks in that order, and gives the first culprit in byte order, as you wrote it.
 - `allow_undeclared` fails exactly when the name is bad or already declared, and then changes nothing.
 - Cleaning a path drops only its empty and `.` parts. Each `..` stays, and an absolute path stays absolute. Two paths clean to the same text exactly when they differ only in what's dropped.
 
@@ -146,22 +154,23 @@ Keys, plans and stored descriptions:
 - To get a digest, it reads one file, unless it refuses the path. It gives a digest exactly when that read succeeds.
 - A path with no `..` is read as it is. One with a `..` is read exactly when it's clean and relative, never climbs above the workspace, and the steps that `Workspace` checks are real folders. The file that's read is then the one that the path leads to, whatever links are on the way.
 - To list a folder, it follows the path by the same rules, and lists no other folder. If it gives a listing, that has every name that its `grants` handle gave.
-- A listing reads no byte of any file. It does open what each link in the folder leads to, even if the link is an output, and that can break a program that's waiting to write to a pipe there.
+- A listing reads no byte of any file. It only opens an entry after asking the system for a name below it, and being answered or denied. That a pipe never passes that check is only tested.
 
 ## Where the proofs stop
 
 These are only tested:
 - That `allow_undeclared` is a marked call which a program can ban, and that a program can't change the fields of an action, a description, a key or a plan. The compiler enforces both, and [test/importers.sh](test/importers.sh) checks that it still does. It also fails if another public function handles an action or a plan, since that could be a second way to escape.
-- That a cleaned path names the same file on a real system, and that `Workspace` stays in its folder. [test/real_folder.stet](test/real_folder.stet) tries some 37,000 short paths on a folder with links, and checks each digest or reason against what the system does.
+- That a cleaned path names the same file on a real system, and that `Workspace` stays in its folder. [test/real_folder.stet](test/real_folder.stet) tries some 37,000 short paths on a folder with links, and checks each digest or reason against what the system does. None that the system can't open gets a key.
 - That the order of a folder's entries doesn't change which error you get. [tests/folder_model.tests](tests/folder_model.tests) shuffles them.
-- Which entries `Workspace` calls folders, and that it follows links, refuses a loop promptly, refuses a handle from `grants.readable_files`, and lists any other folder. [test/real_tree.stet](test/real_tree.stet) tries links, loops and 50,000 files on a real disk. Nothing is proved about how long the walk takes, or that it ends. Where many links lead to the same folders, a key or a loop's error can take minutes, as [REVIEWS.md](REVIEWS.md) shows.
+- Which entries `Workspace` calls folders, and that it follows links, refuses a loop promptly, refuses a handle from `grants.readable_files`, and lists any other folder. [test/real_tree.stet](test/real_tree.stet) tries links, loops, long paths and 50,000 files on a real disk, and [tests/granted_files.tests](tests/granted_files.tests) draws lists of granted names.
+- How much work the walk takes, and that it ends. [tests/linked_packages.tests](tests/linked_packages.tests) counts its calls to the disk.
 - That an action with no folders has the key that it had before there were any, and that one with no output in its folders has the key that it had before outputs were passed over.
-- That what's at an output's path can't spoil `Workspace`'s listing of the folder that holds it. [tests/outputs.tests](tests/outputs.tests) tries pipes and links there.
+- That what's at an output's path can't spoil `Workspace`'s listing of the folder that holds it. [tests/outputs.tests](tests/outputs.tests) tries pipes and links there, and [test/real_pipes.stet](test/real_pipes.stet) checks that a program that's waiting to write to one is left waiting.
 - That `Workspace` hashes a file's whole contents, unaltered.
-- Which variable an `AlreadyDeclared` names, the reason in an `UnreadableInput`, which `DecodeError` is given, the text of explanations and errors, and the fake files.
+- Which variable an `AlreadyDeclared` names, the reason in an `UnreadableInput`, which `DecodeError` is given, the text of explanations and errors, and the fake files, which [tests/fakes_and_disk.tests](tests/fakes_and_disk.tests) compares with `Workspace`.
 
 These are assumed:
 - Different encodings have different keys. That rests on SHA-256, from Stet's standard library, which marks it as experimental.
-- From a real folder, `..` leads back to the folder that holds it, and nothing is moved while `Workspace` follows a path.
+- From a real folder, `..` leads back to the folder that holds it, and nothing is moved while `Workspace` follows a path. Nor does a link come to lead to a pipe between the check and the opening that follows it.
 - A `Files` provider of your own gives true digests and whole listings.
 - Stored bytes are the ones that you stored. `decode` checks their form, and can't tell if someone has replaced them with another description, such as one without its escapes. That one has a different digest.
