@@ -1,22 +1,15 @@
 # Notes
 
-## Open questions
-- Should a pipe that's passed over be left alone even when a link that isn't an output leads to it? Today that link is an input under its own name, so there's no key, and trying to read it can disturb the writer. I took that to be the limit on pipes that aren't passed over.
-
 ## Rules that must always hold
-1. I'm never handed a stale output because something that I declared was left out of the key: changing a file's digest, a declared folder, an argument, a variable, the toolchain or an output path changes the canonical encoding.
-2. Listing my inputs, folders or variables in another order never changes the key or the error, and nor does the order in which a folder's entries arrive.
-3. A description that I stored decodes to the very same description, and each description has just one encoding.
-4. A key that was derived with an escaped variable is never marked as shareable.
-5. An action is given no variable that I didn't declare, unless it's on the visible escape list, and only the marked call puts one there.
-6. Nothing is listed or read but the files and folders that I declared, and what's below those folders that they don't pass over. No other file affects the key. If any of them can't be listed or read, I get no key.
+1. I'm never handed a stale output because something that I declared was left out of the key. Changing a file's digest, a declared folder, an argument, a variable, the toolchain or an output path changes the canonical encoding. So does adding, removing, renaming or editing a file that counts below a declared folder, unless it leaves me with no key, however I granted access.
+2. Only my declared files and folders, and what counts below those folders, are listed or read, and no other file affects the key. If any of them can't be listed or read, I get no key.
+3. All that's below a declared folder counts, except the action's outputs below it and what's in them, which it passes over. Those aren't listed, read or disturbed for that folder, and don't affect the key by being there, by being missing or by what they hold. This goes by the path, so a link that isn't passed over counts under its own name, wherever it leads. If that's to a pipe that is passed over, trying to read the link may disturb the writer.
+4. The digest that `Workspace` gives is that of the file that the system would open at the declared path, and never of one outside its folder.
+5. Listing my inputs, folders or variables in another order never changes the key or the error, and nor does the order in which a folder's entries arrive.
+6. Each description has just one encoding, which decodes to the very same description. `decode` accepts just the descriptions that some action could give.
 7. When two keys differ, I'm told the first field that changed, and never one that didn't.
-8. However the names and values in a plan's environment are joined with `=`, no variable is set twice.
-9. `decode` accepts just the descriptions that some action could give.
-10. The digest that `Workspace` gives is that of the file that the system would open at the declared path, and never of one outside its folder.
-11. A declared folder passes over each of the action's outputs that lies below it, and all that's in that output. What it passes over isn't listed or read for it, and doesn't affect the key by being there, by being missing or by what it holds.
-12. Adding, removing, renaming or editing any other file below a declared folder changes the canonical encoding, or leaves me with no key, however I granted access.
-13. Deriving a key never disturbs what a folder passes over.
+8. An action is given no variable that I didn't declare, unless it's on the visible escape list, and only the marked call puts one there. A key that was derived with such a variable is never marked as shareable.
+9. However the names and values in a plan's environment are joined with `=`, no variable is set twice.
 
 ## Other rules that a user would notice
 - Paths and names are compared byte by byte, so case and Unicode form matter. Only `/` separates the parts of a path.
@@ -27,7 +20,6 @@
 - An input is one file, and a folder that's declared as one fails with `is_folder`. An empty folder path cleans to `.`, the whole workspace.
 - A fake folder that was made unreadable gives that reason as an input too, and not `is_folder`, as on a disk. An unreadable fake file is still `not_folder` as a folder. A path that was made unreadable while nothing was there gives its reason either way.
 - A file that's reached under two names, through a link or a `..`, is two inputs.
-- An output that's declared as an input too is still an input. A declared folder that is an output, or lies inside one, still gives its files, even if another declared folder passes over them.
 - A folder on the way to an output isn't passed over. With the output `out/m.o`, there's no key if `out` can't be listed.
 - When `Workspace` lists a folder, it looks at what kind of thing each entry is, even an output, and follows a link to see. It opens no file or pipe to do so, and what it sees of an output makes no difference.
 - A link whose path is within two bytes of the longest that the system takes counts as a file, since no name fits below it. If it leads to a folder, even an empty one, it fails as `is_folder`.
@@ -41,6 +33,5 @@
 - A declared variable can't be escaped, and trying fails with `AlreadyDeclared`.
 - A variable that isn't set still counts as escaped. One that's empty is set. Escaping one again replaces its value.
 - `decode` doesn't repair what it's given. A path that isn't clean fails with `unclean_path`, a name that's both declared and escaped with `declared_escape`, and a name or an output that `Action.new` would refuse with `invalid_name` or `invalid_output`.
-- `derive` asks for each input once, in order of path, and stops at the first that can't be read. It remembers nothing between calls.
 - In an explanation, arguments are numbered from 0, and of several paths or names that changed, the first in byte order is named.
 - The text of an explanation or an error quotes an unusual path or name, and cuts it at 1,000 bytes. The value itself has all of it.
