@@ -1,3 +1,5 @@
+import ./tests/helpers { explained }
+
 with actionkeys
 
 // An action in which each field can be varied. An input or a variable is a name and its contents.
@@ -21,52 +23,50 @@ fn Build.key(self) -> ActionKey {
   derive(action).key
 }
 
-fn explained(later: Build, earlier: Build = Build {}) -> Text {
-  change = later.key().first_change_since(earlier.key()) else return "nothing"
-  "{change}"
-}
+// How this build's key differs from that of the default one.
+fn Build.change(self) -> Text { explained(@key(), Build {}.key()) }
 
 test "keys that are the same have nothing to explain" {
-  expect explained(Build { inputs: [("c.c", "3"), ("./a.c", "1")] }) == "nothing"
+  expect Build { inputs: [("c.c", "3"), ("./a.c", "1")] }.change() == "nothing"
 }
 
 test "an argument is named by its position" {
-  expect explained(Build { command: ["cc", "-O3"] }) == "argument 1 was changed"
-  expect explained(Build { command: ["cc", "-O2", ""] }) == "argument 2 was added"
-  expect explained(Build { command: [] }) == "argument 0 was removed"
+  expect Build { command: ["cc", "-O3"] }.change() == "argument 1 was changed"
+  expect Build { command: ["cc", "-O2", ""] }.change() == "argument 2 was added"
+  expect Build { command: [] }.change() == "argument 0 was removed"
 }
 
 test "an input that comes or goes isn't blamed on its neighbor" {
-  expect explained(Build { inputs: [("a.c", "1"), ("b.c", "2"), ("c.c", "3")] })
+  expect Build { inputs: [("a.c", "1"), ("b.c", "2"), ("c.c", "3")] }.change()
     == "the input b.c was added"
-  expect explained(Build { inputs: [("c.c", "3")] }) == "the input a.c was removed"
-  expect explained(Build { inputs: [("a.c", "1")] }) == "the input c.c was removed"
-  expect explained(Build { inputs: [("a.c", "1"), ("c.c", "4")] }) == "the input c.c was changed"
+  expect Build { inputs: [("c.c", "3")] }.change() == "the input a.c was removed"
+  expect Build { inputs: [("a.c", "1")] }.change() == "the input c.c was removed"
+  expect Build { inputs: [("a.c", "1"), ("c.c", "4")] }.change() == "the input c.c was changed"
 }
 
 test "a variable's value isn't shown" {
-  expect explained(Build { env: [("LANG", "C"), ("TOKEN", "swordfish")] })
+  expect Build { env: [("LANG", "C"), ("TOKEN", "swordfish")] }.change()
     == "the variable TOKEN was changed"
 }
 
 test "a strange name can't break the line" {
-  expect explained(Build { outputs: ["app", "x\ny"] }) == `the output "x\x0ay" was added`
+  expect Build { outputs: ["app", "x\ny"] }.change() == `the output "x\x0ay" was added`
 }
 
 test "of several changes, the one in the earliest field is named" {
   var build = Build { escapes: ["HOME"] }
-  expect explained(build) == "the escape of HOME was added"
-  expect explained(Build {}, earlier: build) == "the escape of HOME was removed"
+  expect build.change() == "the escape of HOME was added"
+  expect explained(Build {}.key(), build.key()) == "the escape of HOME was removed"
   build.outputs = ["bin"]
-  expect explained(build) == "the output app was removed"
+  expect build.change() == "the output app was removed"
   build.toolchain = "gcc 14"
-  expect explained(build) == "the toolchain was changed"
+  expect build.change() == "the toolchain was changed"
   build.env.push(("TZ", "UTC"))
-  expect explained(build) == "the variable TZ was added"
+  expect build.change() == "the variable TZ was added"
   build.inputs = [("c.c", "4"), ("a.c", "2")]
-  expect explained(build) == "the input a.c was changed"
+  expect build.change() == "the input a.c was changed"
   build.folders = ["lib", "inc"]
-  expect explained(build) == "the folder inc was added"
+  expect build.change() == "the folder inc was added"
   build.command[0] = "c++"
-  expect explained(build) == "argument 0 was changed"
+  expect build.change() == "argument 0 was changed"
 }

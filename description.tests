@@ -1,13 +1,13 @@
-with actionkeys
+import ./tests/helpers { Rule }
 
-fn action_reading(inputs: [Text]) -> Action { Action.new(["cc"], "gcc 13", inputs) }
+with actionkeys
 
 test "each declared file is read once, and no other is" {
   Files.write("a.c", "abc")
   Files.write("./b.c", "")
   Files.write("secret.txt", "hunter2")
 
-  description = describe(action_reading(["b.c", "a.c", "./a.c"]))
+  description = describe(Rule { inputs: ["b.c", "a.c", "./a.c"] }.action())
   expect Files.paths_read == ["a.c", "b.c"]
 
   // These are SHA-256's published test vectors.
@@ -19,7 +19,7 @@ test "each declared file is read once, and no other is" {
 
 test "a file that can't be read isn't treated as empty or left out" {
   Files.write("a.c", "")
-  action = action_reading(["a.c", "b.c"])
+  action = Rule { inputs: ["a.c", "b.c"] }.action()
   expect describe(action) fails UnreadableInput { path: "b.c", reason: :missing }
 
   Files.make_unreadable("a.c", :denied)
@@ -29,7 +29,7 @@ test "a file that can't be read isn't treated as empty or left out" {
 test "a fake file is unreadable under any spelling, until it's written again" {
   Files.write("src/a.c", "old")
   Files.make_unreadable("./src//a.c", :denied)
-  action = action_reading(["src/a.c", "z.c"])
+  action = Rule { inputs: ["src/a.c", "z.c"] }.action()
   expect describe(action) fails UnreadableInput { path: "src/a.c", reason: :denied }
   expect Files.paths_read == ["src/a.c"]
 
@@ -39,7 +39,7 @@ test "a fake file is unreadable under any spelling, until it's written again" {
 }
 
 test "a reader that gives no answer gives no description" {
-  action = action_reading(["a.c"])
+  action = Rule { inputs: ["a.c"] }.action()
   Files.digest.answer_next(:canceled)
   expect describe(action) fails UnreadableInput { path: "a.c", reason: :canceled }
   Files.digest.answer_next(:timed_out)

@@ -1,10 +1,11 @@
 // Inputs with ".." in them, as a compiler lists its headers.
-import actionkeys { Action, ActionKey, Digest, Files, UnreadableInput, Workspace }
+import actionkeys { Digest, Files, UnreadableInput, Workspace }
 import file_details
 import grants
 import io
 import system { FakeDisk }
 import tasks
+import ./helpers { Rule, digest_of }
 
 fn sample_disk() -> FakeDisk {
   var disk = FakeDisk.new()
@@ -23,10 +24,6 @@ fn add_link() {
   file_details.make_symlink("src/deep", "project/in")
 }
 
-fn key_of(path: Text) -> ActionKey { actionkeys.derive(Action.new(["cc"], "gcc 13", [path])).key }
-
-fn digest_of(path: Text) -> Digest { key_of(path).description.inputs[0].digest }
-
 test "a header is read by the path that the compiler lists" {
   expect digest_of("src/../include/a.h") == Digest.of("header")
 }
@@ -39,11 +36,11 @@ test "a path may step back out of any real folder, even one that it reached thro
 }
 
 test "an input keeps its .. in the key and in an explanation" {
-  first = key_of("src/../include/a.h")
-  expect first.digest != key_of("include/a.h").digest
+  rule = Rule { inputs: ["src/../include/a.h"] }
+  first = rule.key()
+  expect first.digest != Rule { inputs: ["include/a.h"] }.key().digest
   Disk.write_file("project/include/a.h", "edited")
-  expect key_of("src/../include/a.h").first_change_since(first)
-    == :input("src/../include/a.h", :changed)
+  expect rule.key().first_change_since(first) == :input("src/../include/a.h", :changed)
 }
 
 test "a path can't step back out of a link, or climb above the workspace" {
@@ -56,19 +53,19 @@ test "a path can't step back out of a link, or climb above the workspace" {
     "/../a.c",
     "/src/../a.c",
   )
-  expect key_of(path) fails UnreadableInput(e) and e.path == path and e.reason == :invalid
+  expect digest_of(path) fails UnreadableInput(e) and e.path == path and e.reason == :invalid
 }
 
 test "a path can't step back out of what isn't a folder, or end at a folder" {
-  expect key_of("nope/../a.c") fails UnreadableInput { path: "nope/../a.c", reason: :missing }
-  expect key_of("a.c/../a.c") fails UnreadableInput { path: "a.c/../a.c", reason: :not_folder }
-  expect key_of("a.c/b/../../a.c") fails UnreadableInput { reason: :not_folder, .. }
-  expect key_of("src/..") fails UnreadableInput { path: "src/..", reason: :is_folder }
+  expect digest_of("nope/../a.c") fails UnreadableInput { path: "nope/../a.c", reason: :missing }
+  expect digest_of("a.c/../a.c") fails UnreadableInput { path: "a.c/../a.c", reason: :not_folder }
+  expect digest_of("a.c/b/../../a.c") fails UnreadableInput { reason: :not_folder, .. }
+  expect digest_of("src/..") fails UnreadableInput { path: "src/..", reason: :is_folder }
 }
 
 test "of several faults in a path, the first gives the reason" {
-  expect key_of("nope/../../a.c") fails UnreadableInput { reason: :missing, .. }
-  expect key_of("../nope/../a.c") fails UnreadableInput { reason: :invalid, .. }
+  expect digest_of("nope/../../a.c") fails UnreadableInput { reason: :missing, .. }
+  expect digest_of("../nope/../a.c") fails UnreadableInput { reason: :invalid, .. }
 }
 
 test "a path that hasn't been cleaned is refused if the port is called directly" {
@@ -79,8 +76,8 @@ test "a workspace of listed files can only step back out of a listed folder" {
   listed = grants.readable_files("project", ["src", "a.c"], max_file_bytes: 100)
   with Files = Workspace.new(listed) {
     expect digest_of("src/../a.c") == Digest.of("top")
-    expect key_of("include/../a.c") fails UnreadableInput { reason: :denied, .. }
-    expect key_of("src/../include/a.h") fails UnreadableInput { reason: :denied, .. }
+    expect digest_of("include/../a.c") fails UnreadableInput { reason: :denied, .. }
+    expect digest_of("src/../include/a.h") fails UnreadableInput { reason: :denied, .. }
   }
 }
 

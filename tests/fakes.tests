@@ -1,5 +1,6 @@
 // The folders that the shipped fakes serve.
-import actionkeys { Action, ActionKey, Files, UnreadableInput }
+import actionkeys { Files, UnreadableInput }
+import ./helpers { Rule, digest_of }
 
 with actionkeys
 
@@ -56,22 +57,18 @@ test "an absolute path or a .. doesn't put a fake file below a folder" {
   expect listing("/") == "usr/" and listing("..") == "b.h" and listing("src/..") == "c.h"
 }
 
-fn key_for(inputs: [Text] = [], folders: [Text] = []) -> ActionKey {
-  actionkeys.derive(Action.new(["cc"], "gcc", inputs, folders: folders)).key
-}
-
 test "a fake folder isn't a file, and nothing is below a fake file" {
   Files.write("inc/a.h", "a")
   Files.make_folder("e")
-  expect key_for([each("inc", "e", ".")]) fails UnreadableInput { reason: :is_folder, .. }
-  expect key_for(["inc/a.h/x"]) fails UnreadableInput { path: "inc/a.h/x", reason: :not_folder }
-  expect key_for(folders: ["inc/a.h/x"]) fails UnreadableInput { reason: :not_folder, .. }
-  expect key_for(["inc/b.h"]) fails UnreadableInput { path: "inc/b.h", reason: :missing }
+  expect digest_of(each("inc", "e", ".")) fails UnreadableInput { reason: :is_folder, .. }
+  expect digest_of("inc/a.h/x") fails UnreadableInput { path: "inc/a.h/x", reason: :not_folder }
+  expect Rule { folders: ["inc/a.h/x"] }.key() fails UnreadableInput { reason: :not_folder, .. }
+  expect digest_of("inc/b.h") fails UnreadableInput { path: "inc/b.h", reason: :missing }
 }
 
 test "a fake path may be both a file and a folder" {
   for path in ["inc/a.h", "inc"] { Files.write(path, "") }
-  expect key_for(folders: ["."]).description.inputs.map(input => input.path) == ["inc", "inc/a.h"]
+  expect Rule { folders: ["."] }.input_paths() == ["inc", "inc/a.h"]
   expect Files.digest("inc/b.h") == :failed(:missing)
 }
 

@@ -1,6 +1,7 @@
 // Compares `derive` with a plain list of files, whatever order the entries arrive in.
-import actionkeys { Action, ActionKey, Digest, Files, UnreadableInput }
+import actionkeys { Digest, Files, UnreadableInput }
 import random
+import ./helpers { Rule }
 
 with actionkeys
 
@@ -54,11 +55,12 @@ Shuffled is Files {
   }
 }
 
-fn key_for(folders: [Folder], files: [File], outputs: [Output] = []) -> ActionKey {
-  inputs: List<Text> = files.map(file => copy file.path)
-  paths: List<Text> = folders.map(folder => copy folder.path)
-  made: List<Text> = outputs.map(output => copy output.path)
-  actionkeys.derive(Action.new(["cc"], "gcc", inputs, outputs: made, folders: paths)).key
+fn rule_of(folders: [Folder], files: [File] = [], outputs: [Output] = []) -> Rule {
+  Rule {
+    folders: folders.map(folder => copy folder.path),
+    inputs: files.map(file => copy file.path),
+    outputs: outputs.map(output => copy output.path),
+  }
 }
 
 fn is_below(path: Str, folder: Str) -> Bool { folder == "." or path.starts_with("{folder}/") }
@@ -79,8 +81,9 @@ test "the key changes exactly when a file that a declared folder doesn't pass ov
   seed: u64,
 ) {
   outputs = each([], [chosen.0, chosen.1, chosen.2].filter_map(output => output))
+  rule = rule_of(folders, outputs: outputs)
   for folder in Folder.all { Files.make_folder(folder.path) }
-  var model = Map<Text, Text>(), last_key = key_for(folders, [], outputs)
+  var model = Map<Text, Text>(), last_key = rule.key()
   var last_inputs = List<(Text, Digest)>()
   for step in steps {
     match step {
@@ -97,7 +100,7 @@ test "the key changes exactly when a file that a declared folder doesn't pass ov
     paths = model.keys().filter(path => counts(path, folders, outputs)).sorted()
     inputs = paths.map(path => (path, Digest.of(model[path])))
     reads_before = Files.paths_read.size
-    key = with Files = Shuffled { seed } { key_for(folders, [], outputs) }
+    key = with Files = Shuffled { seed } { rule.key() }
     expect key.description.inputs.map(input => (input.path, input.digest)) == inputs
     expect Files.paths_read[reads_before..] == paths
     expect (key.digest == last_key.digest) == (inputs == last_inputs)
@@ -108,7 +111,7 @@ test "the key changes exactly when a file that a declared folder doesn't pass ov
 }
 
 fn outcome(folders: [Folder], files: [File], outputs: [Output] = []) -> Text {
-  "{key_for(folders, files, outputs)}" catch UnreadableInput(e) { "{e}" }
+  "{rule_of(folders, files, outputs).key()}" catch UnreadableInput(e) { "{e}" }
 }
 
 test "neither my lists' order nor a folder's changes the key or the error" (
@@ -146,5 +149,5 @@ test "of several faults, the first folder on the way down is given, and then the
     Files.make_folder(path)
   }
 
-  expect key_for([:whole], [:hidden]) fails UnreadableInput { path: "a-b/c", reason: :denied }
+  expect rule_of([:whole], [:hidden]).key() fails UnreadableInput { path: "a-b/c", reason: :denied }
 }

@@ -1,13 +1,16 @@
 // Folders of packages that link to each other. The system has to follow every link in a path for
 // each call, so the number of calls is what makes a key slow.
-import actionkeys { Action, ActionKey, Files, UnreadableInput, Workspace }
+import actionkeys { Files, UnreadableInput, Workspace }
 import file_details
 import grants
 import io
 import system { FakeDisk }
+import ./helpers { Rule, explained }
 
 with Fs, Disk, FileInfo, FileControl = FakeDisk.new()
 with Files = Workspace.new(grants.readable("project"))
+
+const packages = Rule { folders: ["packages"] }
 
 fn name_of(package: Int) -> Text { "p{package.zero_pad(2)}" }
 
@@ -29,10 +32,6 @@ fn add_packages(count: Int) {
   }
 }
 
-fn packages_key() -> ActionKey {
-  actionkeys.derive(Action.new(["cc"], "gcc", folders: ["packages"])).key
-}
-
 fn disk_calls() -> Int {
   listings = Fs.list.calls.size + Fs.list_with_stat.calls.size
   listings + Fs.stat_path.calls.size + Disk.open.calls.size
@@ -41,7 +40,7 @@ fn disk_calls() -> Int {
 test "a key for linked packages takes a few calls for each input" {
   add_packages(8)
   before = disk_calls()
-  expect packages_key().description.inputs.size == 255
+  expect packages.key().description.inputs.size == 255
   expect disk_calls() - before <= 7 * 255
 }
 
@@ -49,7 +48,7 @@ test "refusing a loop in the last package takes a few calls for each path that c
   add_packages(8)
   file_details.make_symlink(".", "project/packages/p08/self")
   before = disk_calls()
-  expect packages_key() fails UnreadableInput { path: "packages/p08/self/self", reason: :invalid }
+  expect packages.key() fails UnreadableInput { path: "packages/p08/self/self", reason: :invalid }
   expect disk_calls() - before <= 6 * (255 + 128)
 }
 
@@ -69,16 +68,15 @@ test "a folder takes four calls at most, however many links lead to it or files 
   }
 
   before = disk_calls()
-  inputs = packages_key().description.inputs.size
+  inputs = packages.key().description.inputs.size
   expect disk_calls() - before <= 4 * Files.list.calls.size + inputs
 }
 
 test "a workspace remembers nothing from one key to the next" {
   add_packages(3)
-  first = packages_key()
+  first = packages.key()
   Disk.write_file("project/packages/p01/new.js", "")
-  second = packages_key()
-  expect second.first_change_since(first) is some(change)
-    and "{change}" == "the input packages/p01/new.js was added"
+  second = packages.key()
+  expect explained(second, first) == "the input packages/p01/new.js was added"
   expect first.description.inputs.size == 7 and second.description.inputs.size == 11
 }

@@ -1,9 +1,10 @@
-import actionkeys { Action, Digest, Entry, Files, InvalidInput, UnreadableInput, Workspace }
+import actionkeys { Digest, Entry, Files, InvalidInput, UnreadableInput, Workspace }
 import file_details
 import grants
 import io
 import system { FakeDisk }
 import tasks
+import ./helpers { digest_of }
 
 const large: List<u8> = List.filled_by(200_000, i => u8(i % 251))
 
@@ -18,10 +19,6 @@ fn sample_disk() -> FakeDisk {
 
 with Fs, Disk, FileInfo, FileControl = sample_disk()
 with Files = Workspace.new(grants.readable("project"))
-
-fn digest_of(path: Text) -> Digest {
-  actionkeys.derive(Action.new(["cc"], "gcc 13", [path])).key.description.inputs[0].digest
-}
 
 test "a file's digest is that of all its contents" {
   expect digest_of("./src/a.c") == Digest.of("int a;")
