@@ -26,18 +26,6 @@ test "a file that can't be read isn't treated as empty or left out" {
   expect describe(action) fails UnreadableInput { path: "a.c", reason: :denied }
 }
 
-test "a fake file is unreadable under any spelling, until it's written again" {
-  Files.write("src/a.c", "old")
-  Files.make_unreadable("./src//a.c", :denied)
-  action = Rule { inputs: ["src/a.c", "z.c"] }.action()
-  expect describe(action) fails UnreadableInput { path: "src/a.c", reason: :denied }
-  expect Files.paths_read == ["src/a.c"]
-
-  Files.write("src/./a.c", "new")
-  Files.write("z.c", "")
-  expect describe(action).inputs[0].digest == Digest.of("new")
-}
-
 test "a reader that gives no answer gives no description" {
   action = Rule { inputs: ["a.c"] }.action()
   Files.digest.answer_next(:canceled)

@@ -72,15 +72,6 @@ test "a path that hasn't been cleaned is refused if the port is called directly"
   expect Files.digest(each("./../a.c", "src/./../a.c", "src//../a.c", "./a.c")) == :failed(:invalid)
 }
 
-test "a workspace of listed files can only step back out of a listed folder" {
-  listed = grants.readable_files("project", ["src", "a.c"], max_file_bytes: 100)
-  with Files = Workspace.new(listed) {
-    expect digest_of("src/../a.c") == Digest.of("top")
-    expect digest_of("include/../a.c") fails UnreadableInput { reason: :denied, .. }
-    expect digest_of("src/../include/a.h") fails UnreadableInput { reason: :denied, .. }
-  }
-}
-
 test "tasks that climb at the same time on a failing disk never get another file's digest" {
   add_link()
   paths: List<Text> = ["in/sub/../a.c", "src/../a.c", "in/../a.c"]

@@ -1,5 +1,5 @@
-// The folders that the shipped fakes serve.
-import actionkeys { Files, UnreadableInput }
+// The shipped fake files. fakes_and_disk.tests compares them with Workspace.
+import actionkeys { Digest, Files, UnreadableInput }
 import ./helpers { Rule, digest_of }
 
 with actionkeys
@@ -14,6 +14,18 @@ fn listing(path: Str) -> Text {
     :failed(reason) => "({reason.name})"
     else => panic("the fake always answers")
   }
+}
+
+test "a fake file is unreadable under any spelling, until it's written again" {
+  Files.write("src/a.c", "old")
+  Files.make_unreadable("./src//a.c", :denied)
+  rule = Rule { inputs: ["src/a.c", "z.c"] }
+  expect rule.key() fails UnreadableInput { path: "src/a.c", reason: :denied }
+  expect Files.paths_read == ["src/a.c"]
+
+  Files.write("src/./a.c", "new")
+  Files.write("z.c", "")
+  expect rule.key().description.inputs[0].digest == Digest.of("new")
 }
 
 test "a fake folder exists if a file is below it, or if the test made it" {

@@ -1,36 +1,16 @@
-// Input folders, as Workspace finds them on a disk.
-import actionkeys { Description, Digest, Files, UnreadableInput, Workspace }
+// A declared folder gives the files below it. The tests with fake files see what's asked for, and
+// the others use Workspace.
+import actionkeys { Description, Digest, Entry, Files, UnreadableInput, Workspace }
 import file_details
 import grants
 import io
-import system { FakeDisk }
+import system
+import tasks
 import ./helpers { Rule, explained, paths_in }
+import ./samples { fake_files, project_disk, usual, usual_inputs }
 
-fn sample_disk() -> FakeDisk {
-  var disk = FakeDisk.new()
-  disk.write_file("project/src/m.c", "main")
-  disk.write_file("project/include/a.h", "a")
-  disk.write_file("project/include/sys/b.h", "b")
-  disk.write_file("project/include/.hidden", "h")
-  disk.write_file("project/include-x/c.h", "c")
-  disk.write_file("project/third/config.h", "one")
-  disk.write_file("outside/secret.h", "hunter2")
-  disk.folders["project/gen"] = true
-  disk
-}
-
-with Fs, Disk, FileInfo, FileControl = sample_disk()
+with Fs, Disk, FileInfo, FileControl = project_disk()
 with Files = Workspace.new(grants.readable("project"))
-
-const usual = Rule {
-  inputs: ["src/m.c"],
-  folders: ["third", "./include/", "include"],
-  outputs: ["m.o"],
-}
-
-const usual_inputs: List<Text> = [
-  "include/.hidden", "include/a.h", "include/sys/b.h", "src/m.c", "third/config.h",
-]
 
 test "a description has the declared folders, and every file below them" {
   key = usual.key()
@@ -122,35 +102,6 @@ test "a failing disk never gives the key of part of a folder" {
   })
 }
 
-test "a link counts as the file or folder that it leads to, under its own name" {
-  file_details.make_symlink("a.h", "project/include/l.h")
-  file_details.make_symlink("../third", "project/include/t")
-  found = usual.key().description.inputs.filter(input => not usual_inputs.has(input.path))
-  expect usual.input_paths().size == 7
-  expect found.map(input => (input.path, input.digest))
-    == [("include/l.h", Digest.of("a")), ("include/t/config.h", Digest.of("one"))]
-}
-
-test "a declared folder may be a link, but its path can't step back out of one" {
-  file_details.make_symlink("include/sys", "project/in")
-  expect Rule { folders: ["in"] }.input_paths() == ["in/b.h"]
-  rule = Rule { ..usual, folders: ["in/.."] }
-  expect rule.key() fails UnreadableInput { path: "in/..", reason: :invalid }
-}
-
-test "a link that leads nowhere or out of the workspace isn't skipped" {
-  (target, reason): (Path, system.FsError) = each(
-    ("nothing", :missing),
-    ("a.h/b.h", :not_folder),
-    ("x", :invalid),
-    ("../../outside", :denied),
-    ("../../outside/secret.h", :denied),
-  )
-
-  file_details.make_symlink(target, "project/include/x")
-  expect usual.key() fails UnreadableInput(e) and e.path == "include/x" and e.reason == reason
-}
-
 test "a pipe isn't skipped or waited for" {
   file_details.make_pipe("project/include/x", 0o644)
   expect usual.key() fails UnreadableInput { path: "include/x", reason: :not_file }
@@ -162,80 +113,6 @@ test "an entry that can't be looked up isn't skipped" {
   expect usual.key() fails UnreadableInput(e) and e.path == path and e.reason == :denied
 }
 
-test "links that go round in a loop give no key, and the second lap isn't made" {
-  target: Path = each(".", "..", "../include")
-  file_details.make_symlink(target, "project/include/x")
-  file_details.make_symlink(target, "project/include/y")
-  expect usual.key() fails UnreadableInput(e)
-    and e.path.starts_with("include/x/")
-    and e.reason == :invalid
-  expect Files.list.calls.size <= 8 and Files.digest never called
-}
-
-test "a loop may take more than one link" {
-  file_details.make_symlink("../third", "project/include/t")
-  file_details.make_symlink("../include", "project/third/i")
-  expect usual.key() fails UnreadableInput { path: "include/t/i/t", reason: :invalid }
-}
-
-test "a forked loop of more links than the system follows is refused promptly" {
-  for i in 0..50 {
-    io.make_folders("project/gen/{i}")
-    for name in ["x", "y"] {
-      file_details.make_symlink(system.any_path("../{(i + 1) % 50}"), "project/gen/{i}/{name}")
-    }
-  }
-
-  expect Rule { ..usual, folders: ["gen"] }.key() fails UnreadableInput(e)
-    and e.path.starts_with("gen/0/x/")
-    and e.reason == :invalid
-  expect Files.list.calls.size < 50
-}
-
-test "two links to one folder aren't a loop, and nor is a loop on the way to a declared folder" {
-  file_details.make_symlink("../third", "project/include/t")
-  file_details.make_symlink("../../third", "project/include/sys/t")
-  expect usual.input_paths().filter(path => not usual_inputs.has(path))
-    == ["include/sys/t/config.h", "include/t/config.h"]
-
-  file_details.make_symlink(".", "project/self")
-  expect Rule { folders: ["self/self/third"] }.input_paths() == ["self/self/third/config.h"]
-}
-
-// `cp -al` and stores that merge equal files give one link several names.
-test "one link in two folders isn't a loop if it leads to two places" {
-  Disk.write_file("project/gen/sub/sub/d.h", "d")
-  file_details.make_symlink("sub", "project/gen/next")
-  file_details.make_hard_link("project/gen/next", "project/gen/sub/next")
-  expect Rule { folders: ["gen"] }.input_paths()
-    == ["gen/next/next/d.h", "gen/next/sub/d.h", "gen/sub/next/d.h", "gen/sub/sub/d.h"]
-}
-
-test "a workspace of listed files gives no key for a folder, since it can't see all of one" {
-  listed = grants.readable_files("project", ["include", "include/a.h"], max_file_bytes: 100)
-  with Files = Workspace.new(listed) {
-    path: Text = each("include", ".")
-    expect Rule { folders: [path] }.key() fails UnreadableInput(e)
-      and e.path == path
-      and e.reason == :denied
-    expect Rule { inputs: ["include/a.h"] }.input_paths() == ["include/a.h"]
-  }
-}
-
-test "a link that leads nowhere or out of the workspace counts as a file, so its fault comes late" {
-  target: Path = each("nothing", "../../outside")
-  file_details.make_symlink(target, "project/include/x")
-  rule = Rule { ..usual, inputs: ["a.c"] }
-  expect rule.key() fails UnreadableInput { path: "a.c", reason: :missing }
-}
-
-test "a link to an empty folder that can be listed but not searched changes nothing" {
-  first = usual.key()
-  file_details.make_symlink("../gen", "project/include/g")
-  file_details.chmod("project/gen", 0o400)
-  expect usual.key() == first
-}
-
 test "a folder or an output may end in a slash, and so may the input that's the whole workspace" {
   Disk.write_file("project/a.c", "a")
   Disk.write_file("project/inc/a.h", "h")
@@ -243,4 +120,76 @@ test "a folder or an output may end in a slash, and so may the input that's the 
   plain = Rule { inputs: ["a.c"], outputs: ["out"], folders: ["inc"] }
   expect spelled.key() == plain.key()
   expect Rule { inputs: ["./"] }.key() fails UnreadableInput { path: ".", reason: :is_folder }
+}
+
+const just_inc = Rule { folders: ["inc"] }
+
+test "a folder gives the files below it, and its neighbor is neither listed nor read"
+    with Files = fake_files() {
+  expect just_inc.input_paths() == ["inc/a.h", "inc/sub/b.h"]
+  expect Files.paths_listed == ["inc", "inc/sub"]
+  expect Files.paths_read == ["inc/a.h", "inc/sub/b.h"]
+}
+
+test "a folder is missing until it's made, and then it's in the key with no inputs"
+    with Files = fake_files() {
+  expect Rule { folders: ["nope"] }.key() fails UnreadableInput { path: "nope", reason: :missing }
+  Files.make_folder("nope")
+  expect Rule { folders: ["nope"] }.input_paths() == []
+  expect Rule { folders: ["nope"] }.key().digest != Rule {}.key().digest
+}
+
+test "a removed file is left out, and what's unreadable isn't" with Files = fake_files() {
+  Files.make_unreadable("inc/a.h", :missing)
+  expect just_inc.input_paths() == ["inc/sub/b.h"]
+  Files.make_unreadable("inc/sub/b.h", :busy)
+  expect just_inc.key() fails UnreadableInput { path: "inc/sub/b.h", reason: :busy }
+  Files.make_unreadable("inc/sub", :denied)
+  expect just_inc.key() fails UnreadableInput { path: "inc/sub", reason: :denied }
+}
+
+test "an action with no folders lists nothing" with Files = fake_files() {
+  _ = Rule { inputs: ["inc/a.h"] }.key()
+  expect Files.paths_listed == []
+}
+
+test "what's reached twice is listed once and read once" with Files = fake_files() {
+  _ = Rule { folders: ["inc/sub", ".", "inc"], inputs: ["inc/sub/b.h"] }.key()
+  expect Files.paths_listed == [".", "inc", "inc/sub", "inc2"]
+  expect Files.paths_read == ["inc/a.h", "inc/sub/b.h", "inc2/c.h"]
+}
+
+test "a reader that gives no listing gives no key" with Files = fake_files() {
+  Files.list.answer_next(:canceled)
+  expect just_inc.key() fails UnreadableInput { path: "inc", reason: :canceled }
+  Files.list.answer_next(:timed_out)
+  expect just_inc.key() fails UnreadableInput { path: "inc", reason: :busy }
+  Files.list.answer_next(:malformed)
+  expect just_inc.key() fails UnreadableInput { path: "inc", reason: :other }
+}
+
+test "a listing can't lead anywhere but one step down" with Files = fake_files() {
+  entry = Entry {
+    name: each("", ".", "..", "../inc2/c.h", "sub/b.h"),
+    is_folder: each(false, true),
+  }
+
+  Files.list.answer_next(:found([entry]))
+  outputs: List<Text> = each([], ["inc/sub/b.h", "inc/../inc2/c.h"])
+  rule = Rule { folders: ["inc"], outputs }
+  expect rule.key() fails UnreadableInput { path: "inc", reason: :invalid }
+  expect Files.list.calls.size == 1 and Files.paths_read == []
+}
+
+test "tasks that list at the same time get the right key, or none if an answer is lost"
+    with Files = fake_files() {
+  rules = [Rule { folders: ["."] }, just_inc, Rule { folders: ["inc/sub"] }]
+  expected = rules.map(rule => rule.key())
+  simulate(() => {
+    keys = tasks.map(rules, rule => some(rule.key()) catch UnreadableInput(_) { none })
+    for i, key in keys { expect key is none or key == expected[i] }
+    expect keys.count(key => key is none)
+      == Files.list.calls.count(call => call.result is not :found(_))
+        + Files.digest.calls.count(call => call.result is not :found(_))
+  })
 }

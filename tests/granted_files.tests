@@ -1,8 +1,8 @@
 // Workspaces that were granted only a list of named files, and so can't see all of a folder.
-import actionkeys { Files, UnreadableInput, Workspace }
+import actionkeys { Digest, Files, UnreadableInput, Workspace }
 import grants
 import system { FakeDisk }
-import ./helpers { Rule }
+import ./helpers { Rule, digest_of }
 
 fn sample_disk() -> FakeDisk {
   var disk = FakeDisk.new()
@@ -46,5 +46,24 @@ test "whatever is on the list, no folder gets a key and a granted file does" (ot
     rule = Rule { ..no_folders, folders: [folder] }
     expect rule.key() fails UnreadableInput(e) and e.path == folder and e.reason == :denied
     expect no_folders.key().is_shareable()
+  }
+}
+
+test "a folder gives no key even if it's granted with all its files, and a file in it does" {
+  Disk.write_file("project/include/a.h", "a")
+  with Files = granting(["include", "include/a.h"]) {
+    path: Text = each("include", ".")
+    rule = Rule { folders: [path] }
+    expect rule.key() fails UnreadableInput(e) and e.path == path and e.reason == :denied
+    expect Rule { inputs: ["include/a.h"] }.input_paths() == ["include/a.h"]
+  }
+}
+
+test "a path can only step back out of a folder that's on the list" {
+  Disk.write_file("project/include/a.h", "a")
+  with Files = granting(["third", "m.c"]) {
+    expect digest_of("third/../m.c") == Digest.of("main")
+    expect digest_of("include/../m.c") fails UnreadableInput { reason: :denied, .. }
+    expect digest_of("third/../include/a.h") fails UnreadableInput { reason: :denied, .. }
   }
 }

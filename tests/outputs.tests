@@ -1,10 +1,12 @@
-// Folders that hold the action's own outputs, as Workspace finds them on a disk.
+// A folder passes over the action's own outputs. The tests with fake files see what's asked for,
+// and the others use Workspace.
 import actionkeys { Description, Digest, Files, UnreadableInput, Workspace }
 import file_details
 import grants
 import io
 import system { FakeDisk }
 import ./helpers { Rule, explained, paths_in }
+import ./samples { fake_files }
 
 fn sample_disk() -> FakeDisk {
   var disk = FakeDisk.new()
@@ -102,4 +104,44 @@ test "a description whose output is also an input still decodes" {
   both = Rule { ..in_place, inputs: ["src/m.c", "m.o"] }.key()
   stored = Description.decode(both.description.encode()).key()
   expect explained(in_place.key(), stored) == "the input m.o was removed"
+}
+
+test "an output below a declared folder is neither listed nor read"
+    with Files = fake_files(["a.c", "m.o", "out/x.o"]) {
+  rule = Rule { folders: ["."], outputs: ["m.o", "out"] }
+  first = rule.key()
+  expect Files.paths_listed == ["."] and Files.paths_read == ["a.c"]
+  for path in ["m.o", "out"] { Files.make_unreadable(path, :denied) }
+  expect rule.key() == first
+}
+
+test "an output that's declared as an input, or holds one, doesn't hide it"
+    with Files = fake_files() {
+  output: Text = each("inc", "inc/a.h")
+  rule = Rule { folders: ["."], inputs: ["inc/a.h"], outputs: [output] }
+  first = rule.key()
+  Files.write("inc/a.h", "edited")
+  expect rule.key().first_change_since(first) == :input("inc/a.h", :changed)
+}
+
+test "a declared folder that is an output, or lies inside one, still gives its files"
+    with Files = fake_files() {
+  expect Rule { folders: ["inc"], outputs: ["inc"] }.input_paths() == ["inc/a.h", "inc/sub/b.h"]
+  expect Rule { folders: ["inc/sub"], outputs: ["inc"] }.input_paths() == ["inc/sub/b.h"]
+  expect Rule { folders: [".", "inc/sub"], outputs: ["inc"] }.input_paths()
+    == ["inc/sub/b.h", "inc2/c.h"]
+  expect Rule { folders: [".", "inc"], outputs: ["inc", "inc/sub"] }.input_paths()
+    == ["inc/a.h", "inc2/c.h"]
+}
+
+test "a folder on the way to an output still has to be listed" with Files = fake_files() {
+  Files.make_unreadable("inc2", :denied)
+  rule = Rule { folders: ["."], outputs: ["inc2/c.h"] }
+  expect rule.key() fails UnreadableInput { path: "inc2", reason: :denied }
+}
+
+test "an absolute output is only passed over by an absolute folder"
+    with Files = fake_files(["/m.o", "m.o"]) {
+  expect Rule { folders: [".", "/"], outputs: ["/m.o"] }.input_paths() == ["m.o"]
+  expect Rule { folders: [".", "/"], outputs: ["m.o"] }.input_paths() == ["/m.o"]
 }

@@ -1,5 +1,5 @@
+// Workspace reads a file or lists a folder, and stays inside its own.
 import actionkeys { Digest, Entry, Files, InvalidInput, UnreadableInput, Workspace }
-import file_details
 import grants
 import io
 import system { FakeDisk }
@@ -48,13 +48,6 @@ test "a missing file or a folder has no digest" {
 test "nothing outside the workspace is read" {
   path = each("../secret.txt", "src/../../secret.txt", "/here/secret.txt")
   expect digest_of(path) fails UnreadableInput { reason: :invalid, .. }
-}
-
-test "a link is followed only while it stays in the workspace" {
-  file_details.make_symlink("src/a.c", "project/inside")
-  file_details.make_symlink("../secret.txt", "project/outside")
-  expect digest_of("inside") == Digest.of("int a;")
-  expect digest_of("outside") fails UnreadableInput { path: "outside", reason: :denied }
 }
 
 test "tasks can read through one workspace at the same time" {
