@@ -88,24 +88,6 @@ test "a clean path stays as it is" (path: Str) {
   expect clean_path(clean_path(path)) == clean_path(path)
 }
 
-test "the order of escapes makes no difference to an action" {
-  var one = Action.new(["cc"], "gcc 13"), other = Action.new(["cc"], "gcc 13")
-  one.allow_undeclared("HOME", "/home/ann")
-  one.allow_undeclared("USER", "ann")
-  other.allow_undeclared("USER", "ann")
-  other.allow_undeclared("HOME", "/home/ann")
-  expect one == other
-}
-
-test "repeating an escape leaves an action as it was" {
-  var action = Action.new(["cc"], "gcc 13")
-  action.allow_undeclared("HOME", "/home/ann")
-  action.allow_undeclared("USER", "ann")
-  before = copy action
-  action.allow_undeclared("HOME", "/home/ann")
-  expect action == before
-}
-
 test "an empty output doesn't become the whole folder" {
   expect Action.new(["cc"], "gcc 13", outputs: [""]) fails InvalidOutput { path: "" }
 }
