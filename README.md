@@ -160,7 +160,7 @@ Keys, plans and stored descriptions:
 
 These are only tested:
 - That `allow_undeclared` is a marked call which a program can ban, and that a program can't change the fields of an action, a description, a key or a plan. The compiler enforces both, and [test/importers.sh](test/importers.sh) checks that it still does. It also fails if another public function handles an action or a plan, since that could be a second way to escape.
-- That a cleaned path names the same file on a real system, and that `Workspace` stays in its folder. [test/real_folder.stet](test/real_folder.stet) tries some 37,000 short paths on a folder with links, and checks each digest or reason against what the system does. None that the system can't open gets a key.
+- That a cleaned path names the same file on a real system, and that `Workspace` stays in its folder. [test/real_paths.stet](test/real_paths.stet) tries some 37,000 short paths on a folder with links, and checks each digest or reason against what the system does. None that the system can't open gets a key.
 - That the order of a folder's entries doesn't change which error you get. [tests/folder_model.tests](tests/folder_model.tests) shuffles them.
 - Which entries `Workspace` calls folders, and that it follows links, refuses a loop promptly, refuses a handle from `grants.readable_files`, and lists any other folder. [test/real_tree.stet](test/real_tree.stet) tries links, loops, long paths and 50,000 files on a real disk, and [tests/granted_files.tests](tests/granted_files.tests) draws lists of granted names.
 - How much work the walk takes, and that it ends. [tests/linked_packages.tests](tests/linked_packages.tests) counts its calls to the disk.

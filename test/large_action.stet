@@ -2,6 +2,7 @@
 import actionkeys { Action, Description, Digest, Files, Variable, Workspace }
 import grants
 import io
+import ./checks { check }
 
 const input_count = 20_000
 
@@ -16,17 +17,20 @@ fn main() {
     action = Action.new(names, "gcc 13", names + ["large.bin"], env, outputs: names)
     with Files = Workspace.new(grants.readable(folder)) {
       first = actionkeys.derive(action).key
-      check(first.description.inputs[0].digest == Digest.of(large), "the large file's digest")
-      check(Description.decode(first.description.encode()).key() == first, "the round trip")
+      check(
+        first.description.inputs[0].digest == Digest.of(large),
+        "the large file's digest is wrong",
+      )
+      check(
+        Description.decode(first.description.encode()).key() == first,
+        "the round trip is wrong",
+      )
 
       io.save("{folder}/source9999.c", "edited", durable: false)
       second = actionkeys.derive(action).key
-      check(second.digest != first.digest, "the key after an edit")
-      check(second.first_change_since(first) == :input("source9999.c", :changed), "the explanation")
+      check(second.digest != first.digest, "the key after an edit is wrong")
+      change = second.first_change_since(first)
+      check(change == :input("source9999.c", :changed), "the explanation is wrong")
     }
   })
-}
-
-fn check(is_right: Bool, what: Str) {
-  if not is_right { panic("{what} is wrong") }
 }

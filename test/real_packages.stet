@@ -5,6 +5,7 @@ import file_details
 import grants
 import io
 import system
+import ./checks { check }
 
 const expected_key = "91c24eac35687944b9ea48155e112877ba1c8c4931dda516d0e6ebec189e88eb"
 
@@ -13,8 +14,8 @@ fn main() {
     make_packages(root, 14)
     with Files = Workspace.new(grants.readable(root)) {
       key = packages_key()
-      if key.description.inputs.size != 16_383 { panic("the inputs are wrong") }
-      if "{key}" != expected_key { panic("the key is wrong") }
+      check(key.description.inputs.size == 16_383, "the inputs are wrong")
+      check("{key}" == expected_key, "the key is wrong")
 
       file_details.make_symlink(".", "{root}/packages/p14/self")
       _ = packages_key() catch UnreadableInput(e) {

@@ -6,6 +6,7 @@ import file_details
 import grants
 import io
 import tasks
+import ./checks { check }
 import ./deep_links
 
 const expected_key = "799869c0ac24d1db8d67080bc526b0568e4ccd1a8e5d9bf14dd827ad483b791e"
@@ -41,8 +42,4 @@ fn key_while_writing(root: Path, outputs: [Text]) -> ActionKey {
   check(written.trim() == "hi", "what was being written to the pipe is lost")
   check(exec.wait_for_end(writer) == :exited(0), "the writer failed")
   key
-}
-
-fn check(is_right: Bool, complaint: Str) {
-  if not is_right { panic("{complaint}") }
 }

@@ -4,6 +4,7 @@ import file_details
 import grants
 import io
 import system
+import ./checks { check }
 import ./deep_links
 
 const file_count = 50_000
@@ -35,7 +36,7 @@ fn check_links(root: Path) {
     ("include/t/config.h", Digest.of("one")),
   ]
 
-  check(inputs_of("include") == expected, "what the links lead to")
+  check(inputs_of("include") == expected, "the links give the wrong inputs")
 }
 
 fn check_faults(root: Path) {
@@ -49,12 +50,16 @@ fn check_faults(root: Path) {
   ]
   for (target, reason) in faults {
     file_details.make_symlink(target, at)
-    check(fault_in("include") == UnreadableInput { path: "include/x", reason }, "a link's fault")
+    fault = UnreadableInput { path: "include/x", reason }
+    check(fault_in("include") == fault, "a link gives the wrong fault")
     io.remove(at)
   }
 
   io.rename("{root}/pipe", at)
-  check(fault_in("include") == UnreadableInput { path: "include/x", reason: :not_file }, "a pipe")
+  check(
+    fault_in("include") == UnreadableInput { path: "include/x", reason: :not_file },
+    "a pipe gives the wrong fault",
+  )
 }
 
 fn check_outputs(root: Path) {
@@ -68,7 +73,10 @@ fn check_outputs(root: Path) {
   file_details.make_symlink("pipe", "{built}/to_pipe")
   file_details.make_symlink("nothing", "{built}/broken")
   outputs = ["m.o", "out", "pipe", "broken", "to_pipe"].map(name => "built/{name}")
-  check(inputs_of("built", outputs) == [("built/m.c", Digest.of("m.c"))], "the outputs")
+  check(
+    inputs_of("built", outputs) == [("built/m.c", Digest.of("m.c"))],
+    "the outputs aren't passed over",
+  )
 }
 
 // Two names that aren't UTF-8 mustn't become one.
@@ -76,7 +84,10 @@ fn check_odd_names(root: Path) {
   names = [[u8(0xfe)], [u8(0xff)]].map(name => system.decode_file_name(name))
   io.make_folders("{root}/odd")
   for name in names { io.save("{root}/odd/{name}", name) }
-  check(inputs_of("odd") == names.map(name => ("odd/{name}", Digest.of(name))), "the odd names")
+  check(
+    inputs_of("odd") == names.map(name => ("odd/{name}", Digest.of(name))),
+    "the odd names give the wrong inputs",
+  )
 }
 
 // A link is followed however little room is left in its path, so long as its files' paths fit.
@@ -86,25 +97,34 @@ fn check_long_paths(root: Path) {
   to_files = [0, 1, 2, 256, 257].map(room => deep_links.make(root, "one/a", room))
   to_folders = [3, 255, 258].map(room => deep_links.make(root, "one", room))
   paths = (to_files + to_folders.map(link => "{link}/a")).sorted()
-  check(inputs_of("deep") == paths.map(path => (path, Digest.of("a"))), "the long paths")
+  check(
+    inputs_of("deep") == paths.map(path => (path, Digest.of("a"))),
+    "the long paths give the wrong inputs",
+  )
 
   // One that doesn't fit ends the walk, so it's reported before an earlier file is read.
   file_details.make_symlink("nothing", "{root}/deep/a")
   path = deep_links.make(root, "one", room: -1)
-  check(fault_in("deep") == UnreadableInput { path, reason: :invalid }, "a path that's too long")
+  check(
+    fault_in("deep") == UnreadableInput { path, reason: :invalid },
+    "a path that's too long isn't refused",
+  )
 }
 
 fn check_large_folder(root: Path) {
   names = List.filled_by(file_count, i => "header{i}.h")
   for name in names { io.save("{root}/large/{name}", name, durable: false) }
   expected = names.sorted().map(name => ("large/{name}", Digest.of(name)))
-  check(inputs_of("large") == expected, "the large folder")
+  check(inputs_of("large") == expected, "the large folder gives the wrong inputs")
 
   outputs = expected[1..].map(((path, _)) => path)
-  check(inputs_of("large", outputs) == expected[..1], "a folder that's nearly all outputs")
+  check(inputs_of("large", outputs) == expected[..1], "many outputs aren't passed over")
 
   for name in ["x", "y"] { file_details.make_symlink(".", "{root}/large/{name}") }
-  check(fault_in("large") == UnreadableInput { path: "large/x/x", reason: :invalid }, "the loop")
+  check(
+    fault_in("large") == UnreadableInput { path: "large/x/x", reason: :invalid },
+    "the loop isn't refused",
+  )
 }
 
 fn inputs_of(folder: Text, outputs: [Text] = []) -> List<(Text, Digest)> {
@@ -115,8 +135,4 @@ fn inputs_of(folder: Text, outputs: [Text] = []) -> List<(Text, Digest)> {
 fn fault_in(folder: Text) -> UnreadableInput? {
   _ = inputs_of(folder) catch UnreadableInput(e) { return e }
   none
-}
-
-fn check(is_right: Bool, what: Str) {
-  if not is_right { panic("the check of {what} failed") }
 }

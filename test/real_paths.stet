@@ -5,6 +5,7 @@ import file_details
 import grants
 import io
 import system
+import ./checks { check }
 
 const names: List<Text> = ["", ".", "..", "a.c", "src", "in", "out", "project"]
 const outside = "a file that's outside the workspace"
@@ -29,7 +30,7 @@ fn main() {
       for path in paths { check_path(root, path) }
 
       // The checks would be empty if the folder had nothing to read.
-      check(answer_for("./in//a.c") == :found(Digest.of("in deep")), "./in//a.c", "isn't read")
+      check(answer_for("./in//a.c") == :found(Digest.of("in deep")), "./in//a.c isn't read")
     }
   })
 }
@@ -37,20 +38,20 @@ fn main() {
 fn check_path(root: Str, path: Text) {
   contents = contents_at(root, path)
   action = Action.new(["cc"], "gcc 13", [path]) catch InvalidInput(_) {
-    check(contents is none, path, "is refused, though the system can read it")
+    check(contents is none, "{path} is refused, though the system can read it")
     return
   }
 
   cleaned = action.inputs[0]
-  check(contents_at(root, cleaned) == contents, path, "names another file once it's cleaned")
+  check(contents_at(root, cleaned) == contents, "{path} names another file once it's cleaned")
 
   answer = answer_for(path)
   expected = expected_answer(root, cleaned)
-  check(answer == expected, path, "gives {answer}, and should give {expected}")
+  check(answer == expected, "{path} gives {answer}, and should give {expected}")
 
   :found(digest) = answer else return
-  check(digest != Digest.of(outside), path, "leaves the workspace")
-  check(contents.map(bytes => Digest.of(bytes)) == digest, path, "has the wrong digest")
+  check(digest != Digest.of(outside), "{path} leaves the workspace")
+  check(contents.map(bytes => Digest.of(bytes)) == digest, "{path} has the wrong digest")
 }
 
 // Has the system follow a clean path, and looks where it has got to before each step.
@@ -95,8 +96,4 @@ fn answer_for(path: Text) -> Files.digest {
   action = Action.new(["cc"], "gcc 13", [path])
   plan = actionkeys.derive(action) catch UnreadableInput(e) { return :failed(e.reason) }
   :found(plan.key.description.inputs[0].digest)
-}
-
-fn check(is_right: Bool, path: Str, complaint: Str) {
-  if not is_right { panic("{path} {complaint}") }
 }
