@@ -53,6 +53,13 @@ test "a strange name can't break the line" {
   expect Build { outputs: ["app", "x\ny"] }.change() == `the output "x\x0ay" was added`
 }
 
+test "a long name is cut in the text, and whole in the change" {
+  name = "a".repeat(1500)
+  build = Build { outputs: ["app", name] }
+  expect build.change() == "the output \"{name[..1000]}...\" was added"
+  expect build.key().first_change_since(Build {}.key()) == :output(name, :added)
+}
+
 test "of several changes, the one in the earliest field is named" {
   var build = Build { escapes: ["HOME"] }
   expect build.change() == "the escape of HOME was added"

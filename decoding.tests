@@ -89,6 +89,20 @@ test "a name that no action could have is refused" {
   expect Description.decode(forged(escapes: [name, "Z"])) fails :invalid_name
 }
 
+test "of several faults, the one that's checked first is given" {
+  outputs: List<Text> = [".."]
+  names: List<Text> = ["A=B"]
+  every_fault = forged(["./a"], names, outputs, escapes: names, folders: ["b", "a"])
+  expect Description.decode(every_fault + [0]) fails :trailing_bytes
+  expect Description.decode(every_fault) fails :out_of_order
+  expect Description.decode(forged(["./a"], names, outputs, escapes: names)) fails :unclean_path
+  expect Description.decode(forged([], names, outputs, escapes: names)) fails :declared_escape
+  expect Description.decode(forged([], names, outputs)) fails :invalid_name
+  expect Description.decode(forged([], [], outputs)) fails :invalid_output
+  expect "{Description.decode(forged()).key()}"
+    == "6953f9ba49c1d087d303fff200df0ac4950902907d634d5efd46bc90b04cd061"
+}
+
 test "an encoding stops decoding once a name or an output in it is made bad" {
   var action = Action.new(["cc"], "gcc", env: [Variable { name: "AxB", value: "" }], outputs: ["y"])
   action.allow_undeclared("CxD", none)

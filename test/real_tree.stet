@@ -1,5 +1,5 @@
 // Declares folders on a real disk, whose links, pipes and odd names the fake one only imitates.
-import actionkeys { Action, Digest, Files, UnreadableInput, Workspace }
+import actionkeys { Action, ActionKey, Digest, Files, UnreadableInput, Workspace }
 import file_details
 import grants
 import io
@@ -19,9 +19,12 @@ fn main() {
     with Files = Workspace.new(grants.readable(root)) {
       check_links(root)
       check_faults(root)
+      check_way_back_in(root)
+      check_order_of_faults(root)
       check_outputs(root)
       check_odd_names(root)
       check_long_paths(root)
+      check_no_room_for_a_name(root)
       check_large_folder(root)
     }
   })
@@ -60,6 +63,35 @@ fn check_faults(root: Path) {
     fault_in("include") == UnreadableInput { path: "include/x", reason: :not_file },
     "a pipe gives the wrong fault",
   )
+}
+
+// A link may name the workspace by its real path, but can't step out of it and back in.
+fn check_way_back_in(root: Path) {
+  for name in ["inc", "lib"] { io.make_folders("{root}/{name}") }
+  io.save("{root}/lib/a.h", "a")
+  link: Path = "{root}/inc/t"
+  file_details.make_symlink("../../project/lib", link)
+  fault = UnreadableInput { path: "inc/t", reason: :denied }
+  check(fault_in("inc") == fault, "a link that leads out and back in isn't refused")
+  io.remove(link)
+
+  file_details.make_symlink(system.any_path(io.real_path("{root}/lib")), link)
+  check(inputs_of("inc") == [("inc/t/a.h", Digest.of("a"))], "an absolute link isn't followed")
+  expected = "d122e897ac58edde510f753138623b35da3d9f177accca311f9dc0122fc01ca7"
+  check("{key_of("inc")}" == expected, "an absolute link gives the wrong key")
+  io.remove_tree("{root}/inc")
+}
+
+// A loop is met while listing, and a broken link only when it's read.
+fn check_order_of_faults(root: Path) {
+  io.make_folders("{root}/inc")
+  file_details.make_symlink("nothing", "{root}/inc/a.h")
+  file_details.make_symlink("z", "{root}/inc/z")
+  looping = UnreadableInput { path: "inc/z", reason: :invalid }
+  check(fault_in("inc") == looping, "a loop isn't reported before a broken link")
+  io.remove("{root}/inc/z")
+  broken = UnreadableInput { path: "inc/a.h", reason: :missing }
+  check(fault_in("inc") == broken, "a broken link isn't reported")
 }
 
 fn check_outputs(root: Path) {
@@ -109,6 +141,23 @@ fn check_long_paths(root: Path) {
     fault_in("deep") == UnreadableInput { path, reason: :invalid },
     "a path that's too long isn't refused",
   )
+
+  io.remove_tree("{root}/deep")
+}
+
+// Without room for a slash and a name, a link to a folder can't be told from one to a pipe.
+fn check_no_room_for_a_name(root: Path) {
+  io.make_folders("{root}/empty")
+  for room in [0, 1] {
+    fault = UnreadableInput { path: deep_links.make(root, "empty", room), reason: :is_folder }
+    check(fault_in("deep") == fault, "a link with no room below it doesn't count as a file")
+    io.remove_tree("{root}/deep")
+  }
+
+  _ = deep_links.make(root, "empty", room: 2)
+  check(inputs_of("deep") == [], "a link to an empty folder gives inputs")
+  expected = "49fca7b5319aa0263420b091810fdfb358e5c018a0c1eb72f50ce12d24b99a00"
+  check("{key_of("deep")}" == expected, "a link to an empty folder gives the wrong key")
 }
 
 fn check_large_folder(root: Path) {
@@ -127,9 +176,12 @@ fn check_large_folder(root: Path) {
   )
 }
 
+fn key_of(folder: Text, outputs: [Text] = []) -> ActionKey {
+  actionkeys.derive(Action.new(["cc"], "gcc", outputs: outputs, folders: [folder])).key
+}
+
 fn inputs_of(folder: Text, outputs: [Text] = []) -> List<(Text, Digest)> {
-  key = actionkeys.derive(Action.new(["cc"], "gcc", outputs: outputs, folders: [folder])).key
-  key.description.inputs.map(input => (input.path, input.digest))
+  key_of(folder, outputs).description.inputs.map(input => (input.path, input.digest))
 }
 
 fn fault_in(folder: Text) -> UnreadableInput? {

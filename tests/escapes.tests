@@ -1,6 +1,6 @@
 // The marked call that lets an action read a variable which it doesn't declare.
-import actionkeys { Action, AlreadyDeclared, Files, InvalidName, Plan, Variable }
-import ./helpers { Rule }
+import actionkeys { Action, AlreadyDeclared, FakeFiles, Files, InvalidName, Plan, Variable }
+import ./helpers { Rule, paths_in }
 import ./samples { fake_files }
 
 with Files = fake_files(["a.c", "a.h"])
@@ -39,6 +39,18 @@ test "an escaped value reaches the action, and not the key" {
   expect ann.key == bob.key
   expect bob.environment == declared.env + [Variable { name: "HOME", value: "/home/bob" }]
   expect ann.environment.map(variable => variable.name) == ["A", "TZ", "HOME", "USER"]
+}
+
+test "an action that compiles in place may have an escape too" with Files = FakeFiles.new() {
+  Files.write("m.c", "main")
+  Files.write("m.o", "obj")
+  zone = Variable { name: "TZ", value: "UTC" }
+  var action = Rule { folders: [each("", ".")], env: [zone], outputs: ["m.o"] }.action()
+  action.allow_undeclared("HOME", "/h")
+  plan = actionkeys.derive(action)
+  expect paths_in(plan.key) == ["m.c"]
+  expect plan.environment == [zone, Variable { name: "HOME", value: "/h" }]
+  expect "{plan.key}" == "unsound-39eb0c5d2220c5b4c18f4bcd7d54388f989575fb475a80a6889c60313fec6c28"
 }
 
 test "an escaped variable that's empty is still set" {

@@ -12,6 +12,8 @@ import ./samples { fake_files, project_disk, usual, usual_inputs }
 with Fs, Disk, FileInfo, FileControl = project_disk()
 with Files = Workspace.new(grants.readable("project"))
 
+const just_inc = Rule { folders: ["inc"] }
+
 test "a description has the declared folders, and every file below them" {
   key = usual.key()
   expect key.description.folders == ["include", "third"] and paths_in(key) == usual_inputs
@@ -74,6 +76,19 @@ test "a found file's path is the folder's and then its own, in byte order" {
   expect Rule { folders: ["src/../third"] }.input_paths() == ["src/../third/config.h"]
 }
 
+test "names that differ only in case or Unicode form are different files, and different outputs" {
+  for name in ["A.h", "a.h", "\u{e9}.h", "e\u{301}.h"] {
+    Disk.write_file("project/inc/{name}", "x")
+  }
+
+  expect just_inc.input_paths() == ["inc/A.h", "inc/a.h", "inc/e\u{301}.h", "inc/\u{e9}.h"]
+  expect "{just_inc.key()}" == "4ac84d0a18485579071729135275c55ca31c4c4055d6c0cc6876a70ef15efae9"
+
+  rule = Rule { ..just_inc, outputs: ["inc/A.h", "inc/\u{e9}.h"] }
+  expect rule.input_paths() == ["inc/a.h", "inc/e\u{301}.h"]
+  expect "{rule.key()}" == "f96209173cd4dc13139fb4a4befa1549f7f9cdc60dcd8035105e35af1dcfc40e"
+}
+
 test "only a folder in the workspace can be declared" {
   (path, reason): (Text, system.FsError) = each(
     ("nope", :missing),
@@ -121,8 +136,6 @@ test "a folder or an output may end in a slash, and so may the input that's the 
   expect spelled.key() == plain.key()
   expect Rule { inputs: ["./"] }.key() fails UnreadableInput { path: ".", reason: :is_folder }
 }
-
-const just_inc = Rule { folders: ["inc"] }
 
 test "a folder gives the files below it, and its neighbor is neither listed nor read"
     with Files = fake_files() {

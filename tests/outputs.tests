@@ -73,6 +73,19 @@ test "an output that's found through a link counts under the link's name" {
   expect in_place.key() fails UnreadableInput { path: "l.o", reason: :missing }
 }
 
+test "a link to a pipe that's passed over is an input, unless it's an output too" {
+  Disk.write_file("piped/m.c", "main")
+  io.make_folders("piped/out")
+  file_details.make_pipe("piped/out/p", 0o644)
+  file_details.make_symlink("out/p", "piped/l.o")
+  with Files = Workspace.new(grants.readable("piped")) {
+    var rule = Rule { folders: ["."], outputs: ["out"] }
+    expect rule.key() fails UnreadableInput { path: "l.o", reason: :not_file }
+    rule.outputs.push("l.o")
+    expect "{rule.key()}" == "659d77719434f9400cc95dba3f10210005cc854cc322dd9378ba2eb563974398"
+  }
+}
+
 test "an output that's found through a .. counts, unless it's declared by that path" {
   Disk.write_file("project/include/m.o", "obj")
   var rule = Rule { ..in_place, folders: ["include"], outputs: ["include/m.o"] }
