@@ -193,33 +193,6 @@ fn is_valid_name(name: Str) -> Bool {
   name != "" and not name.has('=') and not name.has(0)
 }
 
-fn is_valid_output(path: Str) -> Bool {
-  claim result == ends_in_name(path)
-
-  path.split('/').filter(name => name != "" and name != ".").last() is some(last) and last != ".."
-}
-
-fn is_valid_input(path: Str) -> Bool {
-  claim result == not ends_like_folder(path)
-
-  not (path.ends_with("/") or path.ends_with("/.")) or clean_path(path) is "." | "/"
-}
-
-// Drops the parts of a path that mean nothing, so ./src//a.c becomes src/a.c. A ".." stays, since
-// link/../a.c needn't be a.c, and hashing the wrong file would make the key unsound.
-fn clean_path(path: Str) -> Text {
-  claim lead_the_same_way(result, path) and is_clean(result)
-
-  // No climb to a parent folder is lost or gained.
-  claim result.parts('/').count(name => name == "..") == path.parts('/').count(name => name == "..")
-
-  names = path.split('/').filter(name => name != "" and name != ".").join("/")
-  proof spelling_keeps_the_way(path)
-  proof climbs_are_steps(path)
-  prove names == steps_of(path).join("/")
-  if path.starts_with("/") { "/{names}" } else if names == "" { "." } else { names }
-}
-
 fn sorted_set(take texts: List<Text>) -> List<Text> {
   claim is_ascending(result) and have_same_items(result, old texts)
 
@@ -250,30 +223,6 @@ fn sorted_variables(variables: [Variable]) -> List<Variable> {
 
   proof neighbors_suffice(sorted)
   sorted
-}
-
-// The steps that the system takes to follow a path. An empty part or a "." stays where it is.
-spec fn steps_of(path: [u8]) -> [[u8]] { path.parts('/').filter(name => is_step(name)) }
-
-spec fn is_step(name: [u8]) -> Bool { name != "" and name != "." }
-
-// Whether two paths start from the same folder and take the same steps, whatever links they meet.
-spec fn lead_the_same_way(a: [u8], b: [u8]) -> Bool {
-  a.starts_with("/") == b.starts_with("/") and steps_of(a) == steps_of(b)
-}
-
-// Whether a path has nothing but its steps. It takes "." or "/" to write one that has none.
-spec fn is_clean(path: [u8]) -> Bool {
-  relative = if path.starts_with("/") { path[1..] } else { path }
-  path == "." or path == "/" or relative.parts('/').all(name => is_step(name))
-}
-
-// Whether the last step along a path is to something that it names.
-spec fn ends_in_name(path: [u8]) -> Bool { steps_of(path).last() is some(name) and name != ".." }
-
-// Whether a path takes a step, and then has an ending that only a folder may have.
-spec fn ends_like_folder(path: [u8]) -> Bool {
-  steps_of(path).size > 0 and (path.ends_with("/") or path.ends_with("/."))
 }
 
 spec fn is_ascending(texts: [Text]) -> Bool { texts.strictly_sorted((a, b) => a < b) }

@@ -71,23 +71,6 @@ test "any other name is accepted, and so is any value" {
 expect "{InvalidName { name: "TZ=x" }}" == `the variable name "TZ=x" is empty, or holds = or a NUL`
 expect "{InvalidName { name: "" }}" == `the variable name "" is empty, or holds = or a NUL`
 
-test "cleaning a path never makes it name another file" {
-  expect clean_path("./src//./a.c") == "src/a.c"
-  expect clean_path("out/") == "out"
-  expect clean_path("link/../a.c") == "link/../a.c"
-  expect clean_path("./../a.c") == "../a.c"
-  expect clean_path("/../a.c/..") == "/../a.c/.."
-  expect clean_path("/usr//include/stdio.h") == "/usr/include/stdio.h"
-  expect clean_path(".hidden/...") == ".hidden/..."
-  expect clean_path(`Src\É.c`) == `Src\É.c`
-  expect clean_path("/") == "/"
-  expect clean_path(each("", ".", "./")) == "."
-}
-
-test "a clean path stays as it is" (path: Str) {
-  expect clean_path(clean_path(path)) == clean_path(path)
-}
-
 test "an empty output doesn't become the whole folder" {
   expect Action.new(["cc"], "gcc 13", outputs: [""]) fails InvalidOutput { path: "" }
 }

@@ -98,7 +98,7 @@ fn FakeFiles.why_absent(self, path: Str) -> system.FsError {
 
 fn FakeFiles.entries_of(self, folder: Str) -> List<Entry> {
   var entries = Set<Entry>()
-  for (path, node) in sorted.with_prefix(@nodes.iter(), prefix_of(folder)).pairs() {
+  for (path, node) in sorted.with_prefix(@nodes.iter(), path_in(folder, "")).pairs() {
     below = path_below(folder, path) else continue
     (name, rest) = below.cut('/')
     entries.add(Entry { name, is_folder: rest is not none or node.is_folder() })
@@ -110,12 +110,8 @@ fn FakeFiles.entries_of(self, folder: Str) -> List<Entry> {
 // Returns the rest of a path that's below a folder. A ".." isn't followed, so src/../a.c is below
 // "src/..", and not below "src".
 fn path_below(folder: Str, path: Str) -> Str? {
-  rest = try path.strip_prefix(prefix_of(folder))
-  if rest.split('/').any(name => name is "" | "." | "..") { none } else { rest }
-}
-
-fn prefix_of(folder: Str) -> Text {
-  if folder == "." { "" } else if folder == "/" { "/" } else { "{folder}/" }
+  rest = try path.strip_prefix(path_in(folder, ""))
+  if rest.split('/').all(name => is_valid_entry(name)) { rest } else { none }
 }
 
 with Files = replaceable(FakeFiles.new())

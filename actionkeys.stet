@@ -14,7 +14,7 @@ import grants
 import sha256
 import system
 
-part action, changes, decoding, description, encoding, files, folders, key
+part action, changes, decoding, description, encoding, files, folders, key, paths
 part proofs/climbing
 part proofs/environment
 part proofs/listings

@@ -75,14 +75,6 @@ fn is_in_order(
     and (every i in 1..escapes.size { escapes[i - 1] < escapes[i] })
 }
 
-// Whether `clean_path` would leave a path as it is. This allocates nothing.
-fn looks_clean(path: Str) -> Bool {
-  claim result == is_clean(path)
-
-  if path == "." or path == "/" { return true }
-  path.trim_prefix("/").split('/').all(name => name != "" and name != ".")
-}
-
 // This is a binary search, so that bytes with many variables and escapes can't stall the decoder.
 fn is_declared(name: Str, env: [Variable]) -> Bool {
   proved require names_ascend(env)

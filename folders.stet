@@ -85,16 +85,3 @@ fn read_entries(path: Str) -> List<Entry> {
 
   entries
 }
-
-fn is_valid_entry(name: Str) -> Bool {
-  claim result == is_step_down(name)
-
-  name is not ("" | "." | "..") and not name.has('/')
-}
-
-fn path_in(folder: Str, name: Str) -> Text {
-  claim result == child_of(folder, name)
-  claim if is_clean(folder) and is_step_down(name) { is_clean(result) }
-
-  if folder == "." { name } else if folder == "/" { "/{name}" } else { "{folder}/{name}" }
-}

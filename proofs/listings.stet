@@ -2,30 +2,6 @@
 
 part of actionkeys
 
-// The path of a name in a folder, whose own path is clean.
-spec fn child_of(folder: [u8], name: [u8]) -> [u8] {
-  if folder == "." { name } else if folder == "/" { folder + name } else { folder + "/" + name }
-}
-
-spec fn is_step_down(name: [u8]) -> Bool { is_step(name) and name != ".." and not name.has('/') }
-
-// An entry's path is clean, and leads to its folder and then takes one step, by its name.
-pub proof fn a_child_is_one_step_down(folder: [u8], name: [u8]) {
-  require is_clean(folder), is_step_down(name)
-
-  spec child = child_of(folder, name)
-
-  claim is_clean(child) and child.starts_with("/") == folder.starts_with("/")
-  claim steps_of(child) == steps_of(folder) + [name]
-
-  prove name.parts('/') == [name]
-  if folder.starts_with("/") {
-    root_adds_an_empty_part(folder)
-    root_adds_an_empty_part(child)
-    if folder != "/" { prove child[1..] == folder[1..] + "/" + name }
-  }
-}
-
 spec fn is_listing(answer: Files.list) -> Bool {
   answer is :found(entries) and every entry in entries { is_step_down(entry.name) }
 }
@@ -66,8 +42,6 @@ spec fn listed_all_below(folders: [Text], outputs: [Text]) -> Bool {
     was_listed(path) == (folders.has(path) or was_found(path, true, outputs))
   }
 }
-
-spec fn is_at_or_below(path: [u8], top: [u8]) -> Bool { path == top or path.starts_with(top + "/") }
 
 // Whether a path is outside every output, or else in a declared folder that's inside that output
 // too, and so doesn't have it below.

@@ -1,4 +1,5 @@
-// Proofs that cleaning a path keeps its steps, and that there's one clean way to write them.
+// Proofs that cleaning a path keeps its steps, that there's one clean way to write them, and that
+// an entry is one step down from its folder.
 
 part of actionkeys
 
@@ -87,4 +88,21 @@ pub proof fn spelling_is_ignored(a: Str, b: Str) {
 
 proof fn climbs_are_steps(path: [u8]) {
   claim path.parts('/').count(name => name == "..") == steps_of(path).count(name => name == "..")
+}
+
+// An entry's path is clean, and leads to its folder and then takes one step, by its name.
+pub proof fn a_child_is_one_step_down(folder: [u8], name: [u8]) {
+  require is_clean(folder), is_step_down(name)
+
+  spec child = child_of(folder, name)
+
+  claim is_clean(child) and child.starts_with("/") == folder.starts_with("/")
+  claim steps_of(child) == steps_of(folder) + [name]
+
+  prove name.parts('/') == [name]
+  if folder.starts_with("/") {
+    root_adds_an_empty_part(folder)
+    root_adds_an_empty_part(child)
+    if folder != "/" { prove child[1..] == folder[1..] + "/" + name }
+  }
 }
