@@ -14,7 +14,8 @@ import grants
 import sha256
 import system
 
-part action, changes, decoding, description, encoding, files, folders, key, paths
+part action, asking, changes, decoding, description, digest, encoding, files, folders, key, paths
+part workspace, workspace/climbing, workspace/entries, workspace/loops
 part proofs/climbing
 part proofs/environment
 part proofs/listings

@@ -68,20 +68,3 @@ fn paths_of(folder: Str, entries: [Entry], outputs: Set<Text>, are_folders: Bool
   paths.retain(path => not outputs.has(path))
   paths
 }
-
-fn read_entries(path: Str) -> List<Entry> {
-  entries = match Files.list(path) {
-    :found(found) => found
-    :failed(reason) => fail UnreadableInput { path, reason }
-    :canceled => fail UnreadableInput { path, reason: :canceled }
-    :timed_out => fail UnreadableInput { path, reason: :busy }
-    :malformed => fail UnreadableInput { path, reason: :other }
-  }
-
-  // A provider that passed on a ".." would have us read what isn't below the folder.
-  if not entries.all(entry => is_valid_entry(entry.name)) {
-    fail UnreadableInput { path, reason: :invalid }
-  }
-
-  entries
-}

@@ -67,12 +67,3 @@ proof fn entries_keep_out(outputs: [Text], folder: [u8], entries: [Entry], folde
     }
   }
 }
-
-// Whether the system was asked about something below a path, and answered or denied us. If the path
-// led to a pipe, a device or a file that we could open, it would have said that it's not a folder.
-spec fn was_seen_to_be_no_pipe(path: Str) -> Bool {
-  (any grants.Readable.stat(_, below) returned _ { below.starts_with(path + "/") })
-    or any grants.Readable.stat(_, below) failed problem {
-      below.starts_with(path + "/") and problem.reason is :denied
-    }
-}
