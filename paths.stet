@@ -64,6 +64,8 @@ fn path_in(folder: Str, name: Str) -> Text {
   if folder == "." { name } else if folder == "/" { "/{name}" } else { "{folder}/{name}" }
 }
 
+fn last_name_of(path: Str) -> Str { path.cut_last('/').1 else path }
+
 // The steps that the system takes to follow a path. An empty part or a "." stays where it is.
 spec fn steps_of(path: [u8]) -> [[u8]] { path.parts('/').filter(name => is_step(name)) }
 

@@ -9,14 +9,13 @@ part of actionkeys
 pub type Workspace { root: grants.Readable, hides_names: Bool }
 
 pub fn Workspace.new(take root: grants.Readable) -> Workspace uses files.read {
-  hides_names = is_restricted(edit root)
-  Workspace { root, hides_names }
+  Workspace { hides_names: hides_names(edit root), root }
 }
 
 // A handle from `grants.readable_files` lists only the names that it was given, so a new file would
 // go unnoticed. Whatever those are, it denies every `open`. Other handles call "." invalid there,
 // so neither kind touches the disk.
-fn is_restricted(edit root: grants.Readable) -> Bool {
+fn hides_names(edit root: grants.Readable) -> Bool {
   _ = root.open(".") catch e { return e.reason is not :invalid }
   true
 }
@@ -71,12 +70,18 @@ pub Workspace is Files {
 
     // `root.list` would leave out a name that it can't look up.
     names = @root.list_names(folder) catch e { return :failed(e.reason) }
+
+    // Looking up the whole folder only saves calls if it has more than one entry.
     kinds = if names.size > 1 { @kinds_in(folder) } else { Map() }
     :found(names.map(name => {
-      Entry { name, is_folder: @is_folder(path_in(folder, name), kinds.get(name)) }
+      Entry { name, is_folder: @should_list(path_in(folder, name), kinds.get(name)) }
     }))
   }
 }
+
+// Whether a call failed because a path or a name in it is too long, or it has too many links. Those
+// all have one reason, which a handle also gives for a name that it refuses.
+fn is_past_limits(reason: system.FsError) -> Bool { reason is :invalid }
 
 // Whether the system was asked about something below a path, and answered or denied us. If the path
 // led to a pipe, a device or a file that we could open, it would have said that it's not a folder.

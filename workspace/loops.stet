@@ -27,13 +27,11 @@ fn earlier_steps_of_same_name(path: Str) -> List<Str> {
   steps
 }
 
-fn last_name_of(path: Str) -> Str { path.cut_last('/').1 else path }
-
-// Whether a lap can be added to a path until the system finds it too long, or with too many links.
-// Meeting a link twice isn't enough, since a hard link to it can lead elsewhere.
+// Whether a lap can be added to a path until it's past the system's limits. Meeting a link twice
+// isn't enough, since a hard link to it can lead elsewhere.
 fn Workspace.goes_round(self, path: Str, lap: Str) -> Bool {
   var further = "{path}{lap}"
-  while (@root.stat(further) catch e { return e.reason is :invalid }) is not none {
+  while (@root.stat(further) catch e { return is_past_limits(e.reason) }) is not none {
     further.add(lap)
   }
 
