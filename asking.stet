@@ -10,24 +10,19 @@ pub UnreadableInput is Shown {
   fn text(self) -> LogLine { "can't read the declared input {@path}: {@reason}" }
 }
 
-fn read_digest(path: Str) -> Digest {
+fn ask_for_digest(path: Str) -> Digest {
   match Files.digest(path) {
     :found(digest) => digest
     :failed(reason) => fail UnreadableInput { path, reason }
-    // std's own file calls report these three in the same way.
-    :canceled => fail UnreadableInput { path, reason: :canceled }
-    :timed_out => fail UnreadableInput { path, reason: :busy }
-    :malformed => fail UnreadableInput { path, reason: :other }
+    other => fail no_answer(path, canceled: other is :canceled, timed_out: other is :timed_out)
   }
 }
 
-fn read_entries(path: Str) -> List<Entry> {
+fn ask_for_entries(path: Str) -> List<Entry> {
   entries = match Files.list(path) {
     :found(found) => found
     :failed(reason) => fail UnreadableInput { path, reason }
-    :canceled => fail UnreadableInput { path, reason: :canceled }
-    :timed_out => fail UnreadableInput { path, reason: :busy }
-    :malformed => fail UnreadableInput { path, reason: :other }
+    other => fail no_answer(path, canceled: other is :canceled, timed_out: other is :timed_out)
   }
 
   // A provider that passed on a ".." would have us read what isn't below the folder.
@@ -36,4 +31,13 @@ fn read_entries(path: Str) -> List<Entry> {
   }
 
   entries
+}
+
+// The error for a call that was canceled, timed out or broke. The reasons are those that std's own
+// file calls give. Each operation's answer has its own type, so this can't take the answer itself.
+fn no_answer(path: Str, canceled: Bool, timed_out: Bool) -> UnreadableInput {
+  UnreadableInput {
+    path,
+    reason: if canceled { :canceled } else if timed_out { :busy } else { :other },
+  }
 }

@@ -43,7 +43,7 @@ fn describe(action: Action) -> Description {
 
   var inputs = List<Input>()
   paths = input_paths(action)
-  for path in paths { inputs.push(Input { path, digest: read_digest(path) }) }
+  for path in paths { inputs.push(Input { path, digest: ask_for_digest(path) }) }
 
   Description {
     command: action.command,

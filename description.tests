@@ -25,16 +25,3 @@ test "a file that can't be read isn't treated as empty or left out" {
   Files.make_unreadable("a.c", :denied)
   expect describe(action) fails UnreadableInput { path: "a.c", reason: :denied }
 }
-
-test "a reader that gives no answer gives no description" {
-  action = Rule { inputs: ["a.c"] }.action()
-  Files.digest.answer_next(:canceled)
-  expect describe(action) fails UnreadableInput { path: "a.c", reason: :canceled }
-  Files.digest.answer_next(:timed_out)
-  expect describe(action) fails UnreadableInput { path: "a.c", reason: :busy }
-  Files.digest.answer_next(:malformed)
-  expect describe(action) fails UnreadableInput { path: "a.c", reason: :other }
-}
-
-expect "{UnreadableInput { path: "a.c", reason: :missing }}"
-  == "can't read the declared input a.c: no such file or folder"

@@ -46,7 +46,7 @@ fn files_below(folders: [Text], outputs: [Text]) -> List<Text> {
 
     if listed.has(folder) { continue }
     listed.add(folder)
-    entries = read_entries(folder)
+    entries = ask_for_entries(folder)
     proof entries_keep_out(outputs, folder, entries, folders)
     files.append(paths_of(folder, entries, passed_over, are_folders: false))
     waiting.append(paths_of(folder, entries, passed_over, are_folders: true).sorted().reversed())

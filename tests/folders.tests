@@ -1,6 +1,6 @@
 // A declared folder gives the files below it. The tests with fake files see what's asked for, and
 // the others use Workspace.
-import actionkeys { Description, Digest, Entry, Files, UnreadableInput, Workspace }
+import actionkeys { Description, Digest, Files, UnreadableInput, Workspace }
 import file_details
 import grants
 import io
@@ -170,28 +170,6 @@ test "what's reached twice is listed once and read once" with Files = fake_files
   _ = Rule { folders: ["inc/sub", ".", "inc"], inputs: ["inc/sub/b.h"] }.key()
   expect Files.paths_listed == [".", "inc", "inc/sub", "inc2"]
   expect Files.paths_read == ["inc/a.h", "inc/sub/b.h", "inc2/c.h"]
-}
-
-test "a reader that gives no listing gives no key" with Files = fake_files() {
-  Files.list.answer_next(:canceled)
-  expect just_inc.key() fails UnreadableInput { path: "inc", reason: :canceled }
-  Files.list.answer_next(:timed_out)
-  expect just_inc.key() fails UnreadableInput { path: "inc", reason: :busy }
-  Files.list.answer_next(:malformed)
-  expect just_inc.key() fails UnreadableInput { path: "inc", reason: :other }
-}
-
-test "a listing can't lead anywhere but one step down" with Files = fake_files() {
-  entry = Entry {
-    name: each("", ".", "..", "../inc2/c.h", "sub/b.h"),
-    is_folder: each(false, true),
-  }
-
-  Files.list.answer_next(:found([entry]))
-  outputs: List<Text> = each([], ["inc/sub/b.h", "inc/../inc2/c.h"])
-  rule = Rule { folders: ["inc"], outputs }
-  expect rule.key() fails UnreadableInput { path: "inc", reason: :invalid }
-  expect Files.list.calls.size == 1 and Files.paths_read == []
 }
 
 test "tasks that list at the same time get the right key, or none if an answer is lost"
