@@ -38,18 +38,13 @@ pub fn Description.decode(bytes: [u8]) -> Description fails DecodeError {
   toolchain = read_text(edit from)
   outputs = read_texts(edit from)
   escapes = read_texts(edit from)
+
+  // Of several faults, the first of these is the one that a caller sees.
   if not from.is_at_end() { fail DecodeError.trailing_bytes }
   if not is_in_order(folders, inputs, env, outputs, escapes) { fail DecodeError.out_of_order }
-  if not folders.all(path => looks_clean(path)) { fail DecodeError.unclean_path }
-  if not (inputs.all(input => looks_clean(input.path)) and outputs.all(path => looks_clean(path))) {
-    fail DecodeError.unclean_path
-  }
-
+  if not are_clean_paths(folders, inputs, outputs) { fail DecodeError.unclean_path }
   if escapes.any(name => is_declared(name, env)) { fail DecodeError.declared_escape }
-  if not (env.all(variable => is_valid_name(variable.name)) and escapes.all(is_valid_name)) {
-    fail DecodeError.invalid_name
-  }
-
+  if not are_valid_names(env, escapes) { fail DecodeError.invalid_name }
   if not outputs.all(is_valid_output) { fail DecodeError.invalid_output }
   Description { command, folders, inputs, env, toolchain, outputs, escapes }
 }
@@ -75,6 +70,12 @@ fn is_in_order(
     and (every i in 1..escapes.size { escapes[i - 1] < escapes[i] })
 }
 
+fn are_clean_paths(folders: [Text], inputs: [Input], outputs: [Text]) -> Bool {
+  folders.all(path => looks_clean(path))
+    and inputs.all(input => looks_clean(input.path))
+    and outputs.all(path => looks_clean(path))
+}
+
 // This is a binary search, so that bytes with many variables and escapes can't stall the decoder.
 fn is_declared(name: Str, env: [Variable]) -> Bool {
   proved require names_ascend(env)
@@ -83,6 +84,10 @@ fn is_declared(name: Str, env: [Variable]) -> Bool {
 
   at = env.partition_point(variable => variable.name < name)
   at < env.size and env[at].name == name
+}
+
+fn are_valid_names(env: [Variable], escapes: [Text]) -> Bool {
+  env.all(variable => is_valid_name(variable.name)) and escapes.all(is_valid_name)
 }
 
 fn read_bytes(edit from: Cursor, size: Int) -> [u8] {

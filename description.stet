@@ -69,6 +69,7 @@ fn input_paths(action: Action) -> List<Text> {
 
   claim if succeeds and action.folders.size == 0 { result == action.inputs }
 
+  // The declared inputs are a sorted set already, so with none to add, sorting them is wasted work.
   if action.folders.is_empty() { return action.inputs }
   sorted_set(action.inputs + files_below(action.folders, action.outputs))
 }

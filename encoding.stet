@@ -4,7 +4,7 @@
 // big-endian bytes, so that no byte of one value can pass for part of the next.
 //
 // A description with folders has a header of its own, which the folders follow. One without them
-// has no trace of that field, so it keeps the key that it had before there were folders.
+// has no trace of that field, and has to stay that way for stored keys to stay valid.
 
 part of actionkeys
 
