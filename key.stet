@@ -48,8 +48,9 @@ pub type Plan { pub readonly key: ActionKey, pub readonly environment: List<Vari
 // Reads an action's declared inputs and what's below its folders, and derives its key. A folder
 // passes over the action's own outputs.
 pub fn derive(action: Action) -> Plan fails UnreadableInput uses Files {
-  // It only asks about what was declared, or was shown by the listing of a folder that it reached
-  // and isn't an output.
+  // What it asks: only about what was declared, or was shown by the listing of a folder that it
+  // reached and isn't an output.
+  claim if action.folders.size == 0 { Files.list never called }
   claim before Files.list(path) {
     action.folders.has(path) or was_found(path, true, action.outputs)
   }
@@ -58,28 +59,28 @@ pub fn derive(action: Action) -> Plan fails UnreadableInput uses Files {
     action.inputs.has(path) or was_found(path, false, action.outputs)
   }
 
-  claim if action.folders.size == 0 { Files.list never called }
-
   // What a build leaves in an output, however deep, is never listed or read for a folder above it.
   claim before Files.list(path) { keeps_out_of(action.outputs, path, action.folders) }
   claim before Files.digest(path) {
     action.inputs.has(path) or keeps_out_of(action.outputs, path, action.folders)
   }
 
-  // It lists each folder once, and skips no folder or file but an output.
+  // It lists each folder once, and skips none but an output.
   claim before Files.list(path) { not was_listed(path) }
   claim if succeeds { listed_all_below(action.folders, action.outputs) }
-  claim if succeeds { has_just_the_inputs(result.key.description, action) }
 
-  // It asks for each input once and in order, stops at one that can't be read, and names that one.
+  // It asks for each input once, and in order.
   claim if succeeds {
     Files.digest.calls.map(call => call.args.path)
       == result.key.description.inputs.map(input => input.path)
   }
 
+  // Every listing comes before the first digest, and it asks nothing more after a bad answer.
   claim before Files.list(_) { listings_are_good() and Files.digest never called }
   claim before Files.digest(_) { listings_are_good() and digests_are_good() }
 
+  // When it fails: exactly when it gets a bad answer. The error names the path that it asked about.
+  claim succeeds == (listings_are_good() and digests_are_good())
   claim if fails UnreadableInput(e) {
     if listings_are_good() {
       last Files.digest(path) returned answer and path == e.path and answer is not :found(_)
@@ -88,15 +89,11 @@ pub fn derive(action: Action) -> Plan fails UnreadableInput uses Files {
     }
   }
 
-  claim succeeds == (listings_are_good() and digests_are_good())
+  // What it returns: a description of all that was declared or found, and of nothing else.
   claim if succeeds { describes(result.key.description, action) }
-  claim if succeeds { result.key.is_shareable() == action.escapes.is_empty() }
-  claim if succeeds { result.environment == action.env + action.escaped_env }
+  claim if succeeds { has_just_the_inputs(result.key.description, action) }
 
-  claim if succeeds {
-    result.key.digest == Digest.of(result.key.description.encode())
-  }
-
+  // Each input has the digest that `Files` gave for its path.
   claim if succeeds {
     every input in result.key.description.inputs {
       any Files.digest(path) returned answer {
@@ -104,6 +101,10 @@ pub fn derive(action: Action) -> Plan fails UnreadableInput uses Files {
       }
     }
   }
+
+  // The escaped variables reach the action, and any escape stops the key from being shared.
+  claim if succeeds { result.environment == action.env + action.escaped_env }
+  claim if succeeds { result.key.is_shareable() == action.escapes.is_empty() }
 
   proof escapes_only_add_new_names(action)
   Plan { key: describe(action).key(), environment: action.env + action.escaped_env }

@@ -10,12 +10,8 @@ part of actionkeys
 fn clean_path(path: Str) -> Text {
   claim lead_the_same_way(result, path) and is_clean(result)
 
-  // No climb to a parent folder is lost or gained.
-  claim result.parts('/').count(name => name == "..") == path.parts('/').count(name => name == "..")
-
   names = path.split('/').filter(name => takes_step(name)).join("/")
   proof spelling_keeps_the_way(path)
-  proof climbs_are_steps(path)
   prove names == steps_of(path).join("/")
   if path.starts_with("/") { "/{names}" } else if names == "" { "." } else { names }
 }

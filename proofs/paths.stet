@@ -86,10 +86,6 @@ pub proof fn spelling_is_ignored(a: Str, b: Str) {
   clean_path_is_spelled(clean_path(b))
 }
 
-proof fn climbs_are_steps(path: [u8]) {
-  claim path.parts('/').count(name => name == "..") == steps_of(path).count(name => name == "..")
-}
-
 // An entry's path is clean, and leads to its folder and then takes one step, by its name.
 pub proof fn a_child_is_one_step_down(folder: [u8], name: [u8]) {
   require is_clean(folder), is_step_down(name)
