@@ -43,7 +43,8 @@ fn Workspace.should_list_link(self, link: Str) -> Bool {
 const overlong_name = "x".repeat(256)
 const shortest_name = "x"
 
-// Each of these is as long as a slash and that name, and has no part that's too long.
+// Each of these is as long as a slash and that name. The first is split so that no name in it is
+// too long, and the second has no room for that, so it lengthens the path's first name.
 const overlong_name_padding = "{"x".repeat(128)}/{"x".repeat(127)}/"
 const shortest_name_padding = "xx"
 
