@@ -1,8 +1,28 @@
 # actionkeys
 
-A Stet package that derives cache keys for build actions from their declared inputs only, and says why two keys differ.
+This Stet package derives cache keys for a build tool. You declare an action's command, files, variables, toolchain and outputs, and get a key that changes whenever any of those do. When two keys differ, it tells you why.
 
-Add it with `stet add PATH/TO/THIS/FOLDER build/actionkeys`. To let it read a folder that you hand it, write `may use files.read` below its entry in package.stet. Your program's own limits have to allow that folder too, as in `may read project`.
+## Derive a key
+
+In your program's folder, add the package and make a file for it to read:
+
+```sh
+stet add PATH/TO/THIS/FOLDER build/actionkeys
+mkdir project
+echo "int a;" > project/hello.c
+```
+
+Your package.stet already has the lines that begin with `limits` and `package`. Add the indented line below each:
+
+```text
+limits src/main.stet
+  may read project
+
+package build/actionkeys …
+  may use files.read
+```
+
+Put this in src/main.stet:
 
 ```stet
 import build/actionkeys { Action, Files, Variable, Workspace }
@@ -26,40 +46,40 @@ fn main() {
 }
 ```
 
-The package runs nothing, so a key is only sound if you run the action with `plan.environment` and no other variables, let it read only its declared inputs and folders, and don't change those until it ends. What a folder [passes over](#outputs-in-a-folder) isn't in the key, so the action mustn't read what an earlier run left there. [demo/main.stet](demo/main.stet) is a whole build tool in miniature, and `stet run demo/main.stet` builds and runs it.
+Then `stet run` prints the key:
 
-| Call | What it does |
-|-|-|
-| `Action.new(…)` | Declares an action. It sorts the inputs, folders, variables and outputs, drops repeats, and cleans `./a//b` to `a/b`. It fails if a variable's name is empty or holds `=` or a NUL, if a variable has two values, if an output doesn't end in a name, such as `""`, `/` or `out/..`, or if an input ends in `/` or `/.` and doesn't clean to `.` or `/`. It checks those in that order, and gives the first culprit in byte order. |
-| `derive(action)` | Asks `Files` for each folder's entries and each input's digest, and returns a `Plan` with a `key` and an `environment`. It fails with `UnreadableInput`, which has the path and the reason, if a folder can't be listed or an input can't be read. |
-| `key.is_shareable()` | Says whether the key may be used with a cache that other machines use. |
-| `key.first_change_since(earlier)` | Returns the first field that changed, which prints as in `the input hello.h was changed`. It looks at the command, folders, inputs, variables, toolchain, outputs and escapes, in that order, and shows no values. |
-| `key.description.encode()` | Returns the canonical encoding, whose SHA-256 is the key. It holds the declared variables' values in the clear. [encoding.stet](encoding.stet) has the format. |
-| `Description.decode(bytes).key()` | Gets a stored key back, to compare with a later one. It fails on bytes that no action could give. |
+```text
+04951bb4ae4352845dbea78aa2a2545081486646f55ef14c292c3a2ead227cb2
+```
 
-`Workspace` reads the files below one folder. A path may have a `..` that steps back out of a real folder below that one, as in `src/../include/a.h`, though that's a different input from `include/a.h`. It refuses an absolute path, a link that leads out, a `..` that steps back out of a link, and one that climbs above its folder.
+If an input can't be read, `derive` fails with an `UnreadableInput`, which has the path and the reason.
 
-## Folders
+The package runs nothing. For the key to hold, run the action with `plan.environment` and no other variables, and let it read only what you declared.
 
-No list of files can notice a new header that shadows one of them. So declare the folders that the compiler searches, as in `Action.new(…, folders: ["include", "third"])`. The folder `.` is the whole workspace.
+To explain a later miss, store `key.description.encode()`, and get the key back with `Description.decode(bytes).key()`. Then `key.first_change_since(earlier)` gives the first change, which prints as in `the input hello.h was changed`. Keys and descriptions that you've stored stay valid.
 
-The folders are in the key, even empty ones, and in `key.description.folders`. Every file below one, at any depth, becomes an input in `key.description.inputs`, even a hidden file, unless the folder passes over it as an output. Changes print as in `the folder include was added` and `the input include/config.h was added`. An action with no folders has the key and the encoding that it had before there were any.
+[demo/main.stet](demo/main.stet) is a whole build tool in miniature, which you can run with `stet run demo/main.stet`. [NOTES.md](NOTES.md) has the finer rules.
 
-`Workspace` follows a folder's path as it does a file's. A link below the folder counts as what it leads to, under its own name. Nothing but an output is skipped, so there's no key if the rest of the folder holds a pipe, or a link that leads nowhere, out of the workspace or round in a loop.
+## Declare a folder
 
-The time grows with the number of paths below your folders, times the number of steps and links in each, and with the bytes that are read. A file that links give a thousand paths is a thousand inputs, and is read for each. So if each package links to all those before it, one more package doubles the time: 16 give 65,535 inputs, and take some five times as long as declaring those one by one. A path with many links of the same name costs more still, and a loop is only found once the folders before it have been listed. Nothing is remembered from one key to the next.
+No list of files can notice a new header that shadows one of them. So declare the folders that the compiler searches, as in `Action.new(…, folders: ["include"])`. Every file below one becomes an input, even a hidden file, and a link counts as what it leads to, under its own name.
 
-### Outputs in a folder
+A folder passes over the action's own outputs, and all that's in them. So you can compile in place, with the folder `.` and the output `m.o`.
 
-A folder passes over any of the action's own outputs that lies below it, as if it weren't there, so you can compile in place with the folder `.` and the output `m.o`. If the output is a folder, all that's in it goes with it. None of that is listed or read for the folder, so a pipe or a broken link there does no harm. The outputs' paths are still in the key.
+## Allow an undeclared variable
 
-This goes by the cleaned paths, and by whole parts of them. The output `out` doesn't cover `out2`, and `m.o` doesn't cover `src/m.o`.
+If an old compiler insists on reading a variable that nobody declared, allow that before you derive the key:
 
-What you declare yourself still counts: an input that's also an output, or a folder that is an output or lies inside one. So if an action updates an earlier output, as `ar` does, either remove that before the run, or declare it as an input too.
+```stet
+var action = compile_hello()
+action.allow_undeclared("HOME", Env.get("HOME"))
+```
 
-## Your own reader
+The value goes into `plan.environment`, and only the name goes into the key, in `key.description.escapes`. The key then prints with `unsound-` before it, and `key.is_shareable()` is false, so keep it out of any cache that other machines use. A program can ban the call with `nobody may use build/actionkeys.Action.allow_undeclared` in its limits, or ban every such call with `nobody may use other opt-outs`.
 
-To read from elsewhere, or to use digests and listings that you already have, provide the `Files` port yourself, as in `with Files = index { … }`.
+## Use your own reader
+
+`Workspace` reads the files below one folder. To read from elsewhere, or to use digests that you already have, provide the `Files` port yourself, as in `with Files = index { … }`.
 
 ```stet
 import build/actionkeys { Digest, Entry, Files }
@@ -78,22 +98,11 @@ pub Index is Files {
 }
 ```
 
-`list` gives all the entries of one folder, in any order, and `derive` leaves out the outputs and goes on to list the subfolders. An entry's name is a single part of a path. If it's empty, `.` or `..`, or holds a `/`, the folder fails as `invalid`. If your reader follows links, it has to fail on a loop, or `derive` won't end. One that has no listings can answer `:failed(:unsupported)`, since `list` is never called for an action with no folders.
+`list` gives all the entries of one folder, in any order. If it follows links, it has to fail on a loop, or `derive` won't end. If you declare no folders, it can just answer `:failed(:unsupported)`.
 
-## Undeclared variables
+## Test your keys
 
-If an old compiler insists on reading a variable that nobody declared, allow that before you derive the key:
-
-```stet
-var action = compile_hello()
-action.allow_undeclared("HOME", Env.get("HOME"))
-```
-
-A name that `Action.new` would refuse fails here too, even if it isn't set. The value goes into `plan.environment`, and only the name goes into the key, in `key.description.escapes`. The key isn't shareable, and prints as `unsound-` and then its digest. The call is a marked opt-out, so a program can ban it with `nobody may use build/actionkeys.Action.allow_undeclared` in its limits, or along with every such call by `nobody may use other opt-outs`.
-
-## Testing your keys
-
-A test that says `with actionkeys` gets fake files, from [actionkeys.fakes](actionkeys.fakes). Unlike `Workspace`, they accept any path, even an absolute one, and they don't follow a `..`, so `src/../a.c` and `a.c` are two files.
+A test that says `with actionkeys` gets the fake files in [actionkeys.fakes](actionkeys.fakes).
 
 ```stet
 test "an edit to hello.c changes the key" with actionkeys {
@@ -109,68 +118,62 @@ test "an edit to hello.c changes the key" with actionkeys {
 }
 ```
 
-A fake folder exists if a file is below it, or after `Files.make_folder(path)`, and `.` always does. `make_unreadable` works on a folder too, until it's made again, and `Files.paths_listed` has the folders that were listed. To remove a file, or a folder and all that's below it, make it unreadable as `:missing`. As on a disk, a folder fails as `is_folder` if it's an input, and a path through a file fails as `not_folder`.
-
 ## Limits
 
-- A subfolder counts only through its files, so adding or removing an empty one doesn't change the key. If one matters, declare it too.
-- An output is only passed over under its own name. A file that's found under another name, through a link or a `..`, still counts under that name. So with the output `include/m.o`, a link `l.o` to it is an input, and so is `src/../include/m.o` in the folder `src/../include`. While the output is missing, such a link leads nowhere, and there's no key.
-- A folder doesn't pass over another action's outputs, or an output that's declared by its absolute path. Build into a folder that no action declares, and spell an output as the folder's own path would lead to it, as in `m.o` for `.`.
-- There's no key for a search folder that doesn't exist yet, so make it first. Nor is there one for a folder that holds an editor's broken link, until you save or remove that, or a link to an output that isn't built yet, unless you declare the link as an output too.
-- Trying to read a pipe that isn't passed over can disturb its writer. That includes an output that's reached by a link which isn't one. Keep pipes out of your inputs and folders, or declare them and their links as outputs.
+### The key stays the same, but the result may differ
+- A file's time, its executable bit and whether it's a link aren't in the key. If you need them, work them into the digests of your own reader.
 - The key doesn't cover where the workspace is, which a debug build writes into its output. Have the compiler leave that out, or put it in a declared variable.
-- Nor does it cover a file's time, or whether it's a link or a copy. A tool that needs those can work them into the digests of its own `Files` provider.
-- A file's executable bit isn't in the key. A tool that needs it can work it into the digests of its own `Files` provider.
-- An escaped variable's value isn't in the key, so even a local cache can give a stale output after that value changes. To prevent that, declare the variable.
+- Adding or removing an empty subfolder doesn't change the key. If one matters, declare it too.
+- What a folder passes over isn't in the key. If an action updates an earlier output, as `ar` does, remove that before the run, or declare it as an input too.
+- An escaped variable's value isn't in the key, so even a local cache can go stale. To prevent that, declare the variable.
 - An input that changes during a build isn't noticed. Derive the key again after the run, and store the output only if it's the same.
-- A variable's value may hold a NUL. A tool that packs the `name=value` entries into one block, with a NUL after each, has to refuse such a value itself, or the rest of it would be read as another variable.
+
+### Building changes the key
+- A folder doesn't pass over another action's outputs. Build into a folder that no action declares.
+- An output is only passed over under its own name, and still counts if it's found through a link or a `..`, or was declared by its absolute path. Spell it as the folder's path would lead to it, as in `m.o` for `.`, and declare any link to it as an output too.
+
+### There's no key
+- `Workspace` refuses an absolute path, a link that leads out, and a `..` that steps back out of a link or climbs above its folder. Use a workspace that holds those files under plain paths, or your own reader.
+- A declared folder has to exist, so make it first. It also needs a handle from `grants.readable`, and not from `grants.readable_files`.
+- A folder can't hold a loop of links, or a link that leads nowhere, such as an editor's lock. Remove the link, or save the file that's locked. If it leads to an output that isn't built yet, declare it as an output too.
+- A pipe can't be an input, and trying to read one can disturb its writer. A link that isn't an output is an input, even if it leads to a pipe that's passed over. Keep pipes out of your inputs and folders, or declare them and their links as outputs.
+- A link to a folder fails as `is_folder` if its path is nearly the longest that the system takes. Shorten the path.
+
+### Deriving is slow
+- The time grows with the bytes that are read, and with the number of paths times the steps and links in each. A file is read once for each path to it, so if each package links to all those before it, one more doubles the time. Sixteen give 65,535 inputs, which take some five times as long as declaring them one by one. Many links of one name in a path cost more still, and a loop is only found after the folders before it. Declare narrower folders, or the files themselves.
+- Nothing is remembered from one key to the next. Your own reader can keep its digests.
+
+### Variables and fakes
+- An encoding holds the declared variables' values in the clear, so guard it as you would them. An explanation shows no values.
+- A variable's value may hold a NUL. If you pack `name=value` entries into one block, refuse such a value, or the rest of it would be read as another variable.
+- The fakes accept an absolute path and don't follow a `..`, so `src/../a.c` and `a.c` are two files. Test such paths with `Workspace`.
 - A fake path can be both a file and a folder. Remove the one before you make the other.
 
 ## What's proved
 
-Declaring an action:
-- The order of the inputs, folders, variables and outputs makes no difference to an action, or to the error from `Action.new`. Nor does it change the key, if the same files are found with the same digests.
-- Two actions are equal exactly when they declare the same things, and escape the same names with the same values.
-- `Action.new` fails exactly when there's a bad name, a variable with two values, an output that doesn't end in a name, or an input that ends in `/` or `/.` and doesn't clean to `.` or `/`. It checks in that order, and gives the first culprit in byte order, as you wrote it.
-- `allow_undeclared` fails exactly when the name is bad or already declared, and then changes nothing.
-- Cleaning a path drops only its empty and `.` parts. Each `..` stays, and an absolute path stays absolute. Two paths clean to the same text exactly when they differ only in what's dropped.
+- **Order and spelling don't matter.** Reordering the inputs, folders, variables or outputs changes neither the action nor the error from `Action.new`. The key stays the same too, if the same files are found with the same digests. Cleaning a path drops only its empty and `.` parts.
+- **Only a bad declaration is refused.** `Action.new` and `allow_undeclared` fail exactly for the faults that NOTES.md lists.
+- **Nothing is left out.** A description has all that you declared. Its inputs are exactly your files and those that `Files` listed below your folders, apart from what's passed over, with the digests that `Files` gave. There's a key exactly when every answer is a digest or a listing of valid names.
+- **Nothing else is asked for.** `derive` asks `Files` only about those inputs, your folders and the subfolders that they don't pass over. If there's a key, it asked about each once, and otherwise it stopped at the path that its error names. This goes by how paths are spelled, and says nothing of what a reader touches to answer.
+- **Every change shows.** Any change to a description changes its encoding, whose SHA-256 is the key. The change that `first_change_since` names really happened, and no earlier field changed. It names none only if the descriptions are the same.
+- **An escape is never hidden.** A key is shareable, and prints without `unsound-`, exactly when no variable was escaped. A plan's environment has just the declared variables and the escaped ones that are set. If you pass each as its own `name=value` entry, none is set twice.
+- **A stored description comes back the same.** The decoder accepts only bytes that some action could give, always ends and never panics.
+- **`Workspace` reads what it's asked for.** A digest comes from one successful read, and a listing has every name that the handle gave for that folder. A `..` is followed only out of a real folder inside the workspace, and leads where the system would go. A listing reads no byte of any file, and opens an entry only after a check that's meant to rule out a pipe.
 
-Deriving a key. These rules are about what `derive` asks `Files`, and what it does with the answers. They go by how a cleaned path is spelled, and not by which file it leads to. They don't say that the answers are true, or what a provider touches to get them.
-- A description has everything that you declared, with the digests that `Files` gave.
-- Its inputs are exactly the files that you declared and those that `Files` listed below your folders, at any depth, apart from what's passed over. They're in byte order, with no repeats.
-- A folder passes over an entry exactly when its path is one of the outputs. `Files` isn't asked about that path or anything inside it, unless you declared it as an input or a folder, or it's below a declared folder that is the output or lies inside it.
-- `Files` is asked about nothing but the inputs, your folders and their subfolders. No folder is listed twice, and none at all if the action has none.
-- There's a key exactly when every answer is a digest or a listing of valid names. Then each input was asked for once, in order. Otherwise the asking stops at the path that the error names.
+## What's only tested
 
-Keys, plans and stored descriptions:
-- Any change to a description changes its encoding, and a key's digest is the SHA-256 of that encoding.
-- A key is shareable exactly when no variable was escaped. Its text has the whole digest, and begins with `unsound-` exactly when it isn't shareable.
-- A plan's environment has the declared variables, and then the escaped ones that are set, each group in order of name. It has nothing else. An escaped variable has the value that it was last given, even an empty one.
-- If you pass each variable as its own `name=value` entry, none is set twice.
-- Decoding an encoding gives back the same description. The decoder accepts only bytes that some action could give, always ends and never panics.
-- The change that `first_change_since` names really happened, and no earlier field changed. It names none only if the descriptions are the same.
+- The compiler lets a program ban `allow_undeclared`, and offers no other way to escape a variable or to change an action, a description, a key or a plan.
+- On a real disk, a cleaned path names the same file, and `Workspace` stays in its folder and hashes a file's whole contents.
+- `Workspace` tells folders from files, follows links, refuses loops, and refuses to list with a handle from `grants.readable_files`.
+- Nothing at an output's path spoils a listing, and the check for a pipe leaves its writer waiting.
+- The walk ends, and takes a few calls for each folder. The order of a folder's entries doesn't change which error you get.
+- Stored keys stay valid, since the tests pin the format and some keys.
+- An `UnreadableInput` or a `DecodeError` gives the right reason, an `AlreadyDeclared` names the right variable, and errors and explanations have the right text.
+- The fakes answer as `Workspace` does.
 
-`Workspace`:
-- To get a digest, it reads one file, unless it refuses the path. It gives a digest exactly when that read succeeds.
-- A path with no `..` is read as it is. One with a `..` is read exactly when it's clean and relative, never climbs above the workspace, and the steps that `Workspace` checks are real folders. The file that's read is then the one that the path leads to, whatever links are on the way.
-- To list a folder, it follows the path by the same rules, and lists no other folder. If it gives a listing, that has every name that its `grants` handle gave.
-- A listing reads no byte of any file. It only opens an entry after asking the system for a name below it, and being answered or denied. That a pipe never passes that check is only tested.
+## What's assumed
 
-## Where the proofs stop
-
-These are only tested:
-- That `allow_undeclared` is a marked call which a program can ban, and that a program can't change the fields of an action, a description, a key or a plan. The compiler enforces both, and [test/importers.sh](test/importers.sh) checks that it still does. It also fails if another public function handles an action or a plan, since that could be a second way to escape.
-- That a cleaned path names the same file on a real system, and that `Workspace` stays in its folder. [test/real_paths.stet](test/real_paths.stet) tries some 37,000 short paths on a folder with links, and checks each digest or reason against what the system does. None that the system can't open gets a key.
-- That the order of a folder's entries doesn't change which error you get. [tests/folder_model.tests](tests/folder_model.tests) shuffles them.
-- Which entries `Workspace` calls folders, and that it follows links, refuses a loop promptly, refuses a handle from `grants.readable_files`, and lists any other folder. [test/real_tree.stet](test/real_tree.stet) tries links, loops, long paths and 50,000 files on a real disk, and [tests/granted_files.tests](tests/granted_files.tests) draws lists of granted names.
-- How much work the walk takes, and that it ends. [tests/linked_packages.tests](tests/linked_packages.tests) counts its calls to the disk.
-- That an action with no folders has the key that it had before there were any, and that one with no output in its folders has the key that it had before outputs were passed over.
-- That what's at an output's path can't spoil `Workspace`'s listing of the folder that holds it. [tests/outputs.tests](tests/outputs.tests) tries pipes and links there, and [test/real_pipes.stet](test/real_pipes.stet) checks that a program that's waiting to write to one is left waiting.
-- That `Workspace` hashes a file's whole contents, unaltered.
-- Which variable an `AlreadyDeclared` names, the reason in an `UnreadableInput`, which `DecodeError` is given, the text of explanations and errors, and the fake files, which [tests/fakes_and_disk.tests](tests/fakes_and_disk.tests) compares with `Workspace`.
-
-These are assumed:
-- Different encodings have different keys. That rests on SHA-256, from Stet's standard library, which marks it as experimental.
-- From a real folder, `..` leads back to the folder that holds it, and nothing is moved while `Workspace` follows a path. Nor does a link come to lead to a pipe between the check and the opening that follows it.
-- A `Files` provider of your own gives true digests and whole listings.
-- Stored bytes are the ones that you stored. `decode` checks their form, and can't tell if someone has replaced them with another description, such as one without its escapes. That one has a different digest.
+- Different encodings have different keys. That rests on SHA-256 from Stet's standard library, which marks it as experimental.
+- From a real folder, `..` leads back to the folder that holds it. Nothing is moved while `Workspace` follows a path, and no link comes to lead to a pipe just after it's checked.
+- Your own reader gives true digests and whole listings.
+- Stored bytes are the ones that you stored. `decode` can't tell if someone has put another description in their place, such as one without its escapes, though that one has a different digest.

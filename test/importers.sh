@@ -101,26 +101,31 @@ refused private-field 'fn forge(unsound: actionkeys.ActionKey, sound: actionkeys
 }
 fn main() {}'
 
-# The README's program and its test work with the grants that it lists, and with the shipped fakes.
+# Prints the README's block number $2, of those in the language $1.
 example() {
-  awk -v wanted="$1" '/^```/ { inside = /stet/ && ++seen == wanted; next } inside' \
-    "$package/README.md"
+  awk -v fence='```'"$1" -v wanted="$2" \
+    '/^```/ { inside = $0 == fence && ++seen == wanted; next } inside' "$package/README.md"
 }
 
-awk '{ print }
-  /^limits / { print "  may read project" }
-  /^package / { print "  may use files.read" }' "$scratch/package.stet" > package.stet
-example 1 > src/main.stet
-example 4 > src/main.tests
-mkdir project
-echo "int a;" > project/hello.c
+# The README's program prints what it shows, given its file and its lines for package.stet. The
+# package has been added already.
+example sh 1 | grep -v '^stet add ' | sh -e
+example text 1 > "$scratch/grants"
+awk 'NR == FNR { if (/^ /) below[heading] = $0; else heading = $1; next }
+  { print }
+  /^(limits|package) / { print below[$1] }' "$scratch/grants" "$scratch/package.stet" > package.stet
+example stet 1 > src/main.stet
+stet run > "$scratch/printed" 2> "$scratch/report" || give_up "The README's program should have run:"
+example text 2 | diff - "$scratch/printed" > "$scratch/report" ||
+  give_up "The README's program should print the key that it shows:"
+
+# Its test works with the shipped fakes.
+example stet 4 > src/main.tests
 stet test > "$scratch/report" 2>&1 || give_up "The README's test should have passed:"
 grep -q "1 test passed" "$scratch/report" || give_up "The README's test should have been run:"
-stet run > "$scratch/report" 2>&1 || give_up "The README's program should have run:"
-grep -qx '[0-9a-f]\{64\}' "$scratch/report" || give_up "The README's program should print a key:"
 
 # The README's own reader can serve a folder.
-example 2 > src/index.stet
+example stet 3 > src/index.stet
 cat > src/main.stet << 'END'
 import build/actionkeys { Action, Digest, Entry, Files }
 import ./index { Index }
